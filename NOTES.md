@@ -1,0 +1,15 @@
+# Notes
+
+## Open questions about the spec
+- **Does a hold stop the whole erasure?** The receipt lists both what was erased and what is held, so we erase all that isn't held. The erasure counts as *completed* only if nothing was held.
+- **When is a protected total compared?** At the end of the log, and also at each snapshot that's rebuilt. Otherwise blanking a sale and its later refund would quietly change last year's closing figures.
+- **When is a snapshot "marked as involving" a subject?** Whenever an event before it concerns that subject, whether or not a view kept anything from that event.
+
+## Rules that must always hold
+1. Once my erasure is completed, no event or snapshot involves me.
+2. Erasing someone else never moves an event, or changes one that doesn't concern them.
+3. An erasure never alters a protected total. One that would is refused, and the total is named.
+4. An erasure that's refused changes nothing.
+5. An event that's under a hold is never changed.
+6. Views and snapshots hold only what the retained events give, so nothing that was erased lingers in them.
+7. The receipt tells the truth: it lists all that was erased and all that was held, and nothing else.
