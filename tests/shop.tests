@@ -1,0 +1,31 @@
+// The small shop whose history the tests use.
+import forget { Erasable, History }
+
+pub type Person = ann | bob | cat
+
+pub type Event =
+  | joined(who: Person, email: Text)
+  | paid(who: Person?, cents: i16)
+  | referred(by: Person?, friend: Person?)
+  | opened
+
+pub Event is Erasable {
+  Subject = Person
+
+  fn subjects(self) -> List<Person> {
+    match self {
+      :joined(who, _) => [who]
+      :paid(who, _) => known([who])
+      :referred(by, friend) => known([by, friend])
+      :opened => []
+    }
+  }
+}
+
+fn known(people: [Person?]) -> List<Person> { people.filter_map(person => person) }
+
+pub fn history_of(events: [Event]) -> History<Event> {
+  var history = History<Event>.new()
+  for event in events { history.append(event) }
+  history
+}
