@@ -8,7 +8,14 @@ pub trait Erasable: Owned + Copy {
 
   // Everyone that this event concerns. An erasure can't find a subject who is left out.
   subjects(self) -> List<Self.Subject> uses nothing
+
+  // Says what takes this event's place when one of its subjects is erased. If several of them are
+  // erased together, the stand-in for one is asked about the next.
+  without(self, subject: Self.Subject) -> Redaction<Self> uses nothing
 }
+
+// A stand-in may keep the event's other subjects, but can't name anyone new.
+pub type Redaction<Event> = blank | stand_in(Event)
 
 // What the log holds at one position.
 pub type Entry<Event: Erasable> = original(Event) | stand_in(Event) | blank
@@ -28,4 +35,22 @@ pub fn Entry.subjects(self) -> List<Event.Subject> {
 
 fn Entry.concerns_any(self, chosen: Set<Event.Subject>) -> Bool {
   @subjects().any(subject => chosen.has(subject))
+}
+
+// Returns what takes this entry's place when the chosen subjects are erased. Returns none if the
+// program's stand-in can't be used.
+fn Entry.redacted(self, chosen: Set<Event.Subject>) -> Entry<Event>? {
+  var event = copy @event() else return :blank
+  subjects = @subjects()
+  for subject in subjects {
+    if not chosen.has(subject) or not event.subjects().has(subject) { continue }
+    :stand_in(next) = event.without(subject) else return :blank
+    event = next
+  }
+
+  // A stand-in that named someone new could bring back a subject who was erased earlier.
+  named_before = Set.of(subjects)
+  is_anonymous =
+    event.subjects().all(subject => named_before.has(subject) and not chosen.has(subject))
+  if is_anonymous { :stand_in(event) } else { none }
 }

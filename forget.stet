@@ -3,7 +3,7 @@
 
 pub module
 
-part events
+part events, erasure, receipts
 
 // A log of events. Positions count from 0, and an event keeps its position for good.
 pub type History<Event: Erasable> { pub readonly entries: List<Entry<Event>> }

@@ -1,5 +1,5 @@
 // The small shop whose history the tests use.
-import forget { Erasable, History }
+import forget { Erasable, History, Redaction }
 
 pub type Person = ann | bob | cat
 
@@ -20,6 +20,18 @@ pub Event is Erasable {
       :opened => []
     }
   }
+
+  fn without(self, subject: Person) -> Redaction<Event> {
+    match self {
+      :joined(_, _) | :opened => :blank
+      :paid(_, cents) => :stand_in(:paid(none, cents))
+      :referred(by, friend) => :stand_in(:referred(hide(by, subject), hide(friend, subject)))
+    }
+  }
+}
+
+fn hide(person: Person?, subject: Person) -> Person? {
+  if person == subject { none } else { person }
 }
 
 fn known(people: [Person?]) -> List<Person> { people.filter_map(person => person) }

@@ -1,0 +1,20 @@
+// What an erasure reports, whether it's carried out or refused.
+
+part of forget
+
+// Lists things by their positions. It names no subject and quotes no event, so it can be kept after
+// they're gone.
+pub data Receipt { blanked: List<Size> = [], replaced: List<Size> = [] }
+
+pub type Refusal =
+  // The stand-in for the event at this position names a chosen subject, or one that the event
+  // didn't.
+  | bad_stand_in(position: Size)
+
+Refusal is Shown {
+  fn text(self) -> Text {
+    match self {
+      :bad_stand_in(position) => "the stand-in for event {position} isn't anonymous"
+    }
+  }
+}

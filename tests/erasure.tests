@@ -1,0 +1,64 @@
+import forget { Erasable, History, Receipt, Redaction }
+import ./shop { history_of }
+
+test "a subject's events are blanked or replaced, and the others stay where they are" {
+  var history = history_of([:joined(:ann, "ann@mail"), :paid(:bob, 70), :paid(:ann, 500), :opened])
+  receipt = history.erase([:ann])
+  expect receipt.blanked == [0] and receipt.replaced == [2]
+  expect history.entries
+    == [:blank, :original(:paid(:bob, 70)), :stand_in(:paid(none, 500)), :original(:opened)]
+
+  expect history.append(:opened) == 4
+}
+
+test "a shared event keeps its other subject until they're erased too" {
+  var history = history_of([:referred(:ann, :bob)])
+  _ = history.erase([:ann])
+  expect history.entries == [:stand_in(:referred(none, :bob))]
+  _ = history.erase([:bob])
+  expect history.entries == [:stand_in(:referred(none, none))]
+}
+
+test "several subjects are erased at once" {
+  var history = history_of([:referred(:ann, :bob), :referred(:ann, :ann), :referred(:cat, :bob)])
+  expect history.erase([:bob, :ann, :bob]).replaced == [0, 1, 2]
+  expect history.events_about([:ann, :bob]).is_empty() and history.events_about([:cat]) == [2]
+}
+
+test "erasing nobody, a stranger or someone who is already gone does nothing" {
+  var history = history_of([:paid(:ann, 500), :paid(:bob, 70)])
+  _ = history.erase([:ann])
+  before = copy history
+  expect history.erase([]) == Receipt {}
+  expect history.erase([:cat]) == Receipt {}
+  expect history.erase([:ann]) == Receipt {}
+  expect history.entries == before.entries
+}
+
+test "a preview gives the receipt and erases nothing" {
+  var history = history_of([:joined(:ann, "ann@mail"), :paid(:ann, 500)])
+  preview = history.preview([:ann])
+  expect history.events_about([:ann]) == [0, 1]
+  expect history.erase([:ann]) == preview
+}
+
+// An event whose stand-in names whoever the test wants.
+data Letter { names: List<Text>, stand_in_names: List<Text> }
+
+Letter is Erasable {
+  Subject = Text
+
+  fn subjects(self) -> List<Text> { @names }
+  fn without(self, _subject: Text) -> Redaction<Letter> {
+    :stand_in(Letter { ..self, names: @stand_in_names })
+  }
+}
+
+test "a stand-in that keeps the subject, or names someone new, is refused" {
+  var history = History<Letter>.new()
+  history.append(Letter { names: ["ann"], stand_in_names: [] })
+  history.append(Letter { names: ["ann", "bob"], stand_in_names: ["bob", each("ann", "cat")] })
+  before = copy history
+  expect history.erase(["ann"]) fails :bad_stand_in(1)
+  expect history.entries == before.entries
+}
