@@ -3,12 +3,17 @@
 
 part of forget
 
-type Plan<Event: Erasable> { replacements: Map<Size, Entry<Event>>, receipt: Receipt }
+type Plan<Event: Erasable, State: View<Event>> {
+  replacements: Map<Size, Entry<Event>>,
+  views: Map<Text, State>,
+  receipt: Receipt,
+}
 
 // Erases all of these subjects, or changes nothing and says why.
 pub fn History.erase(edit self, subjects: [Event.Subject]) -> Receipt fails Refusal {
-  Plan { replacements, receipt } = @plan(Set.of(subjects))
+  Plan { replacements, views, receipt } = @plan(Set.of(subjects))
   for position, entry in take replacements { @entries[position] = entry }
+  @views = views
   receipt
 }
 
@@ -17,7 +22,7 @@ pub fn History.preview(self, subjects: [Event.Subject]) -> Receipt fails Refusal
   @plan(Set.of(subjects)).receipt
 }
 
-fn History.plan(self, chosen: Set<Event.Subject>) -> Plan<Event> fails Refusal {
+fn History.plan(self, chosen: Set<Event.Subject>) -> Plan<Event, State> fails Refusal {
   var replacements = Map<Size, Entry<Event>>(), receipt = Receipt {}
   for position, entry in @entries {
     if not entry.concerns_any(chosen) { continue }
@@ -31,5 +36,8 @@ fn History.plan(self, chosen: Set<Event.Subject>) -> Plan<Event> fails Refusal {
     replacements[position] = replacement
   }
 
-  Plan { replacements, receipt }
+  var views = copy @empty_views
+  for position, entry in @entries { advance(edit views, replacements.get(position) else entry) }
+  receipt.changed_views = changed_views(@views, views)
+  Plan { replacements, views, receipt }
 }

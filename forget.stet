@@ -3,17 +3,28 @@
 
 pub module
 
-part events, erasure, receipts
+part events, views, erasure, receipts
 
-// A log of events. Positions count from 0, and an event keeps its position for good.
-pub type History<Event: Erasable> { pub readonly entries: List<Entry<Event>> }
+// A log of events, with the views that are derived from it. Positions count from 0, and an event
+// keeps its position for good.
+pub type History<Event: Erasable, State: View<Event>> {
+  pub readonly entries: List<Entry<Event>>,
+  pub readonly views: Map<Text, State>,
+  empty_views: Map<Text, State>,
+}
 
-pub fn History.new() -> History<Event> { History { entries: [] } }
+// Takes each view by its name, as it is before any event. An erasure can't remove what's already in
+// one.
+pub fn History.new(take empty_views: Map<Text, State>) -> History<Event, State> {
+  History { entries: [], views: empty_views, empty_views }
+}
 
-// Adds an event to the end of the log, and returns its position.
+// Adds an event to the end of the log, updates the views, and returns its position.
 pub fn History.append(edit self, take event: Event) -> ignorable Size {
   position = @entries.size
-  @entries.push(:original(event))
+  entry = Entry<Event>.original(event)
+  advance(edit @views, entry)
+  @entries.push(entry)
   position
 }
 

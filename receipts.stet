@@ -4,7 +4,13 @@ part of forget
 
 // Lists things by their positions. It names no subject and quotes no event, so it can be kept after
 // they're gone.
-pub data Receipt { blanked: List<Size> = [], replaced: List<Size> = [] }
+pub data Receipt {
+  blanked: List<Size> = [],
+  // The events that now have a stand-in.
+  replaced: List<Size> = [],
+  // The views that came out differently when they were rebuilt.
+  changed_views: List<Text> = [],
+}
 
 pub type Refusal =
   // The stand-in for the event at this position names a chosen subject, or one that the event

@@ -1,4 +1,4 @@
-import forget { Erasable, History, Receipt, Redaction }
+import forget { Erasable, History, Receipt, Redaction, View }
 import ./shop { history_of }
 
 test "a subject's events are blanked or replaced, and the others stay where they are" {
@@ -54,8 +54,14 @@ Letter is Erasable {
   }
 }
 
+data Unused {}
+
+Unused is View<Letter> {
+  fn apply(edit self, _event: Letter) {}
+}
+
 test "a stand-in that keeps the subject, or names someone new, is refused" {
-  var history = History<Letter>.new()
+  var history = History<Letter, Unused>.new(Map())
   history.append(Letter { names: ["ann"], stand_in_names: [] })
   history.append(Letter { names: ["ann", "bob"], stand_in_names: ["bob", each("ann", "cat")] })
   before = copy history

@@ -1,5 +1,5 @@
 // The small shop whose history the tests use.
-import forget { Erasable, History, Redaction }
+import forget { Erasable, History, Redaction, View }
 
 pub type Person = ann | bob | cat
 
@@ -36,8 +36,24 @@ fn hide(person: Person?, subject: Person) -> Person? {
 
 fn known(people: [Person?]) -> List<Person> { people.filter_map(person => person) }
 
-pub fn history_of(events: [Event]) -> History<Event> {
-  var history = History<Event>.new()
+pub type Report = sales(Int) | emails(List<Text>) | referrers(List<Person>)
+
+pub Report is View<Event> {
+  fn apply(edit self, event: Event) {
+    match edit self {
+      :sales(total) => if event is :paid(_, cents) { total += cents }
+      :emails(emails) => if event is :joined(_, email) { emails.push(email) }
+      :referrers(people) => if event is :referred(some(by), _) { people.push(by) }
+    }
+  }
+}
+
+pub fn empty_views() -> Map<Text, Report> {
+  Map.of_pairs([("sales", :sales(0)), ("emails", :emails([])), ("referrers", :referrers([]))])
+}
+
+pub fn history_of(events: [Event]) -> History<Event, Report> {
+  var history = History<Event, Report>.new(empty_views())
   for event in events { history.append(event) }
   history
 }
