@@ -5,15 +5,20 @@ part of forget
 
 type Plan<Event: Erasable, State: View<Event>> {
   replacements: Map<Size, Entry<Event>>,
-  views: Map<Text, State>,
+  rebuilt: Rebuilt<State>,
   receipt: Receipt,
 }
 
+// The views at the end of the log, and the snapshots that take the place of the history's last few.
+type Rebuilt<State> { views: Map<Text, State>, snapshots: List<Snapshot<State>> }
+
 // Erases all of these subjects, or changes nothing and says why.
 pub fn History.erase(edit self, subjects: [Event.Subject]) -> Receipt fails Refusal {
-  Plan { replacements, views, receipt } = @plan(Set.of(subjects))
+  Plan { replacements, rebuilt, receipt } = @plan(Set.of(subjects))
   for position, entry in take replacements { @entries[position] = entry }
-  @views = views
+  @snapshots.truncate(@snapshots.size - rebuilt.snapshots.size)
+  @snapshots.append(take rebuilt.snapshots)
+  @views = take rebuilt.views
   receipt
 }
 
@@ -36,8 +41,22 @@ fn History.plan(self, chosen: Set<Event.Subject>) -> Plan<Event, State> fails Re
     replacements[position] = replacement
   }
 
-  var views = copy @empty_views
-  for position, entry in @entries { advance(edit views, replacements.get(position) else entry) }
-  receipt.changed_views = changed_views(@views, views)
-  Plan { replacements, views, receipt }
+  rebuilt = @rebuild(replacements)
+  receipt.rebuilt_snapshots = rebuilt.snapshots.map(snapshot => snapshot.position)
+  receipt.changed_views = changed_views(@views, rebuilt.views)
+  Plan { replacements, rebuilt, receipt }
+}
+
+// Rebuilds all that comes after the first replacement, in one pass over the log.
+fn History.rebuild(self, replacements: Map<Size, Entry<Event>>) -> Rebuilt<State> {
+  first = replacements.keys().min() else return Rebuilt { views: @views, snapshots: [] }
+  var replay = Snapshot { position: first, views: @views_at(first) }
+  var snapshots = List<Snapshot<State>>()
+  for position in @snapshots_after(first) {
+    replay.advance_to(position, @entries, replacements)
+    snapshots.push(replay)
+  }
+
+  replay.advance_to(@entries.size, @entries, replacements)
+  Rebuilt { views: replay.views, snapshots }
 }

@@ -8,6 +8,7 @@ pub data Receipt {
   blanked: List<Size> = [],
   // The events that now have a stand-in.
   replaced: List<Size> = [],
+  rebuilt_snapshots: List<Size> = [],
   // The views that came out differently when they were rebuilt.
   changed_views: List<Text> = [],
 }
