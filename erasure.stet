@@ -42,6 +42,11 @@ fn History.plan(self, chosen: Set<Event.Subject>) -> Plan<Event, State> fails Re
   }
 
   rebuilt = @rebuild(replacements)
+  for index, before in @snapshots.last_items(rebuilt.snapshots.size) {
+    check_totals<Event, State>(before.views, rebuilt.snapshots[index].views, before.position)
+  }
+
+  check_totals<Event, State>(@views, rebuilt.views, @entries.size)
   receipt.rebuilt_snapshots = rebuilt.snapshots.map(snapshot => snapshot.position)
   receipt.changed_views = changed_views(@views, rebuilt.views)
   Plan { replacements, rebuilt, receipt }

@@ -3,7 +3,7 @@
 
 pub module
 
-part events, views, snapshots, erasure, receipts
+part events, views, snapshots, totals, erasure, receipts
 
 // A log of events, with the views that are derived from it. Positions count from 0, and an event
 // keeps its position for good.

@@ -14,6 +14,9 @@ pub data Receipt {
 }
 
 pub type Refusal =
+  // These are all that differ at the earliest snapshot where any does, or else at the end of the
+  // log.
+  | alters_totals(List<AlteredTotal>)
   // The stand-in for the event at this position names a chosen subject, or one that the event
   // didn't.
   | bad_stand_in(position: Size)
@@ -21,6 +24,8 @@ pub type Refusal =
 Refusal is Shown {
   fn text(self) -> Text {
     match self {
+      :alters_totals(totals) =>
+        "the erasure would alter {totals.map(total => "{total}").join(", and ")}"
       :bad_stand_in(position) => "the stand-in for event {position} isn't anonymous"
     }
   }

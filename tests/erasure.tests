@@ -58,6 +58,7 @@ data Unused {}
 
 Unused is View<Letter> {
   fn apply(edit self, _event: Letter) {}
+  fn protected_totals(self) -> Map<Text, Int> { Map() }
 }
 
 test "a stand-in that keeps the subject, or names someone new, is refused" {

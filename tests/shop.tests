@@ -6,6 +6,8 @@ pub type Person = ann | bob | cat
 pub type Event =
   | joined(who: Person, email: Text)
   | paid(who: Person?, cents: i16)
+  // A tip is blanked, which is a mistake, since it counts toward a protected total.
+  | tipped(who: Person, cents: i16)
   | referred(by: Person?, friend: Person?)
   | opened
 
@@ -14,7 +16,7 @@ pub Event is Erasable {
 
   fn subjects(self) -> List<Person> {
     match self {
-      :joined(who, _) => [who]
+      :joined(who, _) | :tipped(who, _) => [who]
       :paid(who, _) => known([who])
       :referred(by, friend) => known([by, friend])
       :opened => []
@@ -23,7 +25,7 @@ pub Event is Erasable {
 
   fn without(self, subject: Person) -> Redaction<Event> {
     match self {
-      :joined(_, _) | :opened => :blank
+      :joined(_, _) | :tipped(_, _) | :opened => :blank
       :paid(_, cents) => :stand_in(:paid(none, cents))
       :referred(by, friend) => :stand_in(:referred(hide(by, subject), hide(friend, subject)))
     }
@@ -41,10 +43,14 @@ pub type Report = sales(Int) | emails(List<Text>) | referrers(List<Person>)
 pub Report is View<Event> {
   fn apply(edit self, event: Event) {
     match edit self {
-      :sales(total) => if event is :paid(_, cents) { total += cents }
+      :sales(total) => if event is :paid(_, cents) | :tipped(_, cents) { total += cents }
       :emails(emails) => if event is :joined(_, email) { emails.push(email) }
       :referrers(people) => if event is :referred(some(by), _) { people.push(by) }
     }
+  }
+
+  fn protected_totals(self) -> Map<Text, Int> {
+    if self is :sales(total) { Map.of_pairs([("revenue", total)]) } else { Map() }
   }
 }
 
