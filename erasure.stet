@@ -12,7 +12,8 @@ type Plan<Event: Erasable, State: View<Event>> {
 // The views at the end of the log, and the snapshots that take the place of the history's last few.
 type Rebuilt<State> { views: Map<Text, State>, snapshots: List<Snapshot<State>> }
 
-// Erases all of these subjects, or changes nothing and says why.
+// Erases these subjects from every event that isn't under a hold, and rebuilds the views and
+// snapshots. If it's refused, nothing changes.
 pub fn History.erase(edit self, subjects: [Event.Subject]) -> Receipt fails Refusal {
   Plan { replacements, rebuilt, receipt } = @plan(Set.of(subjects))
   for position, entry in take replacements { @entries[position] = entry }
@@ -31,6 +32,12 @@ fn History.plan(self, chosen: Set<Event.Subject>) -> Plan<Event, State> fails Re
   var replacements = Map<Size, Entry<Event>>(), receipt = Receipt {}
   for position, entry in @entries {
     if not entry.concerns_any(chosen) { continue }
+    holds = @holds_on(position)
+    if not holds.is_empty() {
+      receipt.held_events.push(HeldEvent { position, holds })
+      continue
+    }
+
     replacement = entry.redacted(chosen) else fail Refusal.bad_stand_in(position)
     if replacement is :blank {
       receipt.blanked.push(position)
@@ -49,6 +56,10 @@ fn History.plan(self, chosen: Set<Event.Subject>) -> Plan<Event, State> fails Re
   check_totals<Event, State>(@views, rebuilt.views, @entries.size)
   receipt.rebuilt_snapshots = rebuilt.snapshots.map(snapshot => snapshot.position)
   receipt.changed_views = changed_views(@views, rebuilt.views)
+  if receipt.held_events.first() is some(held) {
+    receipt.held_snapshots = @snapshots_after(held.position)
+  }
+
   Plan { replacements, rebuilt, receipt }
 }
 

@@ -3,7 +3,7 @@
 
 pub module
 
-part events, views, snapshots, totals, erasure, receipts
+part events, views, snapshots, totals, holds, erasure, receipts
 
 // A log of events, with the views that are derived from it. Positions count from 0, and an event
 // keeps its position for good.
@@ -12,13 +12,14 @@ pub type History<Event: Erasable, State: View<Event>> {
   pub readonly views: Map<Text, State>,
   // In order of position.
   pub readonly snapshots: List<Snapshot<State>>,
+  pub readonly holds: List<Hold<Event.Subject>>,
   empty_views: Map<Text, State>,
 }
 
 // Takes each view by its name, as it is before any event. An erasure can't remove what's already in
 // one.
 pub fn History.new(take empty_views: Map<Text, State>) -> History<Event, State> {
-  History { entries: [], views: empty_views, snapshots: [], empty_views }
+  History { entries: [], views: empty_views, snapshots: [], holds: [], empty_views }
 }
 
 // Adds an event to the end of the log, updates the views, and returns its position.

@@ -11,7 +11,16 @@ pub data Receipt {
   rebuilt_snapshots: List<Size> = [],
   // The views that came out differently when they were rebuilt.
   changed_views: List<Text> = [],
+  // The events that concern a chosen subject, and were left as they are.
+  held_events: List<HeldEvent> = [],
+  // The snapshots that still involve a chosen subject, since they come after a held event.
+  held_snapshots: List<Size> = [],
 }
+
+pub data HeldEvent { position: Size, holds: List<Text> }
+
+// Whether the subjects are gone. If not, erase them again once the holds are released.
+pub fn Receipt.is_complete(self) -> Bool { @held_events.is_empty() }
 
 pub type Refusal =
   // These are all that differ at the earliest snapshot where any does, or else at the end of the
