@@ -3,7 +3,10 @@
 
 pub module
 
-part events, views, snapshots, totals, holds, erasure, receipts
+import bytes { Bytes }
+import json { Json }
+
+part events, views, snapshots, totals, holds, erasure, receipts, saving
 
 // A log of events, with the views that are derived from it. Positions count from 0, and an event
 // keeps its position for good.
@@ -24,11 +27,13 @@ pub fn History.new(take empty_views: Map<Text, State>) -> History<Event, State> 
 
 // Adds an event to the end of the log, updates the views, and returns its position.
 pub fn History.append(edit self, take event: Event) -> ignorable Size {
-  position = @entries.size
-  entry = Entry<Event>.original(event)
+  @push(:original(event))
+  @entries.size - 1
+}
+
+fn History.push(edit self, take entry: Entry<Event>) {
   advance(edit @views, entry)
   @entries.push(entry)
-  position
 }
 
 // Returns the positions of the events that concern any of these subjects, in order.

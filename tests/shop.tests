@@ -1,5 +1,7 @@
 // The small shop whose history the tests use.
+import bytes { Bytes }
 import forget { Erasable, History, Redaction, View }
+import json { Json }
 
 pub type Person = ann | bob | cat
 
@@ -10,6 +12,8 @@ pub type Event =
   | tipped(who: Person, cents: i16)
   | referred(by: Person?, friend: Person?)
   | opened
+
+Event is Json, Bytes
 
 pub Event is Erasable {
   Subject = Person

@@ -1,0 +1,50 @@
+// Takes a history to and from plain data, which the program stores wherever it likes.
+
+part of forget
+
+// Views and snapshots aren't saved. They're replayed, so that an old copy of one can't bring back
+// what was erased.
+pub data Saved<Event: Erasable> {
+  entries: List<Entry<Event>>,
+  snapshot_positions: List<Size>,
+  holds: List<Hold<Event.Subject>>,
+}
+
+pub Saved<Event: Json + Erasable of Json> is Json
+pub Saved<Event: Bytes<For> + Erasable of Bytes<For>> is Bytes
+pub Receipt is Json, Bytes
+
+pub data SnapshotPastEnd { position: Size, log_size: Size }
+
+SnapshotPastEnd is Shown {
+  fn text(self) -> Text {
+    "there's a snapshot at position {@position}, but the log ends at {@log_size}"
+  }
+}
+
+pub fn History.to_saved(self) -> Saved<Event> {
+  snapshot_positions = @snapshots.map(snapshot => snapshot.position)
+  Saved { entries: @entries, snapshot_positions, holds: @holds }
+}
+
+// Replays a saved log into these views, which needn't be the ones that it had before.
+pub fn History.restore(
+  take empty_views: Map<Text, State>,
+  take saved: Saved<Event>,
+) -> History<Event, State> fails SnapshotPastEnd {
+  Saved { entries, snapshot_positions, holds } = take saved
+  if snapshot_positions.max() is some(position) and position > entries.size {
+    fail SnapshotPastEnd { position, log_size: entries.size }
+  }
+
+  wanted = Set.of(snapshot_positions)
+  var history = History<Event, State>.new(empty_views)
+  history.holds = holds
+  for entry in take entries {
+    if wanted.has(history.entries.size) { history.take_snapshot() }
+    history.push(entry)
+  }
+
+  if wanted.has(history.entries.size) { history.take_snapshot() }
+  history
+}

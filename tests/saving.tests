@@ -1,0 +1,50 @@
+import bytes
+import forget { History, Receipt, Saved, SnapshotPastEnd }
+import json
+import ./shop { Event, Report, empty_views, history_of }
+
+fn restored(saved: Saved<Event>) -> History<Event, Report> { History.restore(empty_views(), saved) }
+
+test "a history reads back from JSON and from bytes, without what was erased" {
+  var history = history_of([:joined(:ann, "ann@mail"), :joined(:bob, "bob@mail")])
+  history.take_snapshot()
+  history.append(:paid(:ann, 500))
+  history.take_snapshot()
+  history.hold_subject("lawsuit", :bob)
+  history.hold_events("audit", 1, 2)
+  _ = history.erase([:ann])
+
+  saved = history.to_saved()
+  text = json.encode(saved)
+  expect not text.contains("ann") and text.contains("bob@mail")
+  expect json.decode<Saved<Event>>(text) == saved
+  expect bytes.try_decode<Saved<Event>>(bytes.encode(saved)) == saved
+
+  again = restored(saved)
+  expect again.entries == history.entries and again.holds == history.holds
+  expect again.views == history.views and again.snapshots == history.snapshots
+}
+
+test "a receipt can be saved, and doesn't name its subject" {
+  var history = history_of([:joined(:ann, "ann@mail"), :paid(:ann, 500)])
+  history.hold_events("audit", 1, 2)
+  receipt = history.erase([:ann])
+  expect json.decode<Receipt>(json.encode(receipt)) == receipt
+  expect not json.encode(receipt).contains("ann")
+}
+
+test "snapshot positions may be out of order or repeated, but not past the end" {
+  var saved = history_of([:opened, :opened]).to_saved()
+  saved.snapshot_positions = [2, 0, 2]
+  expect restored(saved).snapshots.map(snapshot => snapshot.position) == [0, 2]
+  saved.snapshot_positions = [3, 1]
+  expect restored(saved) fails SnapshotPastEnd { position: 3, log_size: 2 }
+}
+
+test "a saved log isn't read if its holds are missing, or one is back to front" {
+  start = `{"entries":[],"snapshot_positions":[]`
+  hold = `,"holds":[{"name":"audit","scope":{"events":{"start":4,"end":5}}}]}`
+  expect json.try_decode<Saved<Event>>(start + hold) is not none
+  expect json.try_decode<Saved<Event>>(start + hold.replace("5", "3")) is none
+  expect json.try_decode<Saved<Event>>(start + "}") is none
+}
