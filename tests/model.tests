@@ -1,0 +1,156 @@
+// Compares a History with a plain model that's written from the spec. The model keeps no views, and
+// replays its whole log whenever it needs one.
+import forget { AlteredTotal, HeldEvent, History, Receipt, Refusal }
+import ./shop { Event, Person, Report, empty_views, history_of }
+
+// These are small so that positions coincide, and amounts cancel out.
+type Position = Int where 0 <= it <= 7
+type Cents = i16 where -1 <= it <= 1
+type Case = audit | lawsuit
+
+type Step =
+  | append(Event)
+  | tip(Person, Cents)
+  | take_snapshot
+  | drop_snapshot(Position)
+  | hold_subject(Case, Person)
+  | hold_events(Case, Position, Position)
+  | release(Case)
+  | erase(List<Person>)
+  | restore
+
+type ModelHold { name: Text, subject: Person?, positions: List<Int> }
+type Model { log: List<Event?> = [], snapshots: List<Size> = [], holds: List<ModelHold> = [] }
+type Outcome = done(Receipt) | refused(Refusal)
+
+fn Model.views_at(self, end: Size) -> Map<Text, Report> {
+  var views = empty_views()
+  for _, edit view in views {
+    for slot in @log[..end] {
+      if slot is some(event) { view.apply(event) }
+    }
+  }
+
+  views
+}
+
+fn Model.revenue_at(self, end: Size) -> Int {
+  @log[..end].sum(slot => if slot is some(:paid(_, cents) | :tipped(_, cents)) {
+    Int(cents)
+  } else {
+    0
+  })
+}
+
+fn Model.holds_on(self, position: Size, people: [Person]) -> List<Text> {
+  var names = List<Text>()
+  for hold in @holds {
+    if hold.positions.has(position) or people.any(person => hold.subject == person) {
+      names.push_unique(hold.name)
+    }
+  }
+
+  names
+}
+
+fn anonymous(event: Event, chosen: [Person]) -> Event? {
+  match event {
+    :paid(_, cents) => :paid(none, cents)
+    :referred(by, friend) => :referred(unless_chosen(by, chosen), unless_chosen(friend, chosen))
+    :joined(_, _) | :tipped(_, _) | :opened => none
+  }
+}
+
+fn unless_chosen(person: Person?, chosen: [Person]) -> Person? {
+  if chosen.any(other => person == other) { none } else { person }
+}
+
+fn Model.erase(edit self, chosen: [Person]) -> Outcome {
+  var after = copy self, receipt = Receipt {}
+  for position, slot in @log {
+    event = slot else continue
+    if not event.subjects().any(person => chosen.has(person)) { continue }
+    holds = @holds_on(position, event.subjects())
+    if holds.size > 0 {
+      receipt.held_events.push(HeldEvent { position, holds })
+      continue
+    }
+
+    after.log[position] = anonymous(event, chosen)
+    edit listed = if after.log[position] is none { receipt.blanked } else { receipt.replaced }
+    listed.push(position)
+  }
+
+  for position in @snapshots + [@log.size] {
+    (was, now) = (@revenue_at(position), after.revenue_at(position))
+    altered = AlteredTotal { view: "sales", total: "revenue", position, before: was, after: now }
+    if was != now { return :refused(:alters_totals([altered])) }
+  }
+
+  erased = receipt.blanked + receipt.replaced
+  receipt.rebuilt_snapshots = @snapshots.filter(end => erased.any(position => position < end))
+  receipt.held_snapshots =
+    @snapshots.filter(end => receipt.held_events.any(held => held.position < end))
+  for name, view in @views_at(@log.size) {
+    if view != after.views_at(@log.size)[name] { receipt.changed_views.push(name) }
+  }
+
+  self = after
+  :done(receipt)
+}
+
+fn take_step(edit history: History<Event, Report>, edit model: Model, step: Step) {
+  match step {
+    :append(event) => {
+      expect history.append(event) == model.log.size
+      model.log.push(event)
+    }
+    :tip(person, cents) => {
+      history.append(:tipped(person, cents))
+      model.log.push(:tipped(person, cents))
+    }
+    :take_snapshot => {
+      expect history.take_snapshot() == model.log.size
+      model.snapshots.push_unique(model.log.size)
+    }
+    :drop_snapshot(position) => {
+      expect history.drop_snapshot(position) == model.snapshots.has(position)
+      model.snapshots.retain(other => other != position)
+    }
+    :hold_subject(case, subject) => {
+      history.hold_subject(case.name, subject)
+      model.holds.push(ModelHold { name: case.name, subject, positions: [] })
+    }
+    :hold_events(case, start, extra) => {
+      history.hold_events(case.name, start, start + extra + 1)
+      positions = List.filled_by(extra + 1, offset => start + offset)
+      model.holds.push(ModelHold { name: case.name, subject: none, positions })
+    }
+    :release(case) => {
+      expect history.release_hold(case.name) == model.holds.any(hold => hold.name == case.name)
+      model.holds.retain(hold => hold.name != case.name)
+    }
+    :erase(chosen) => {
+      preview: Outcome = :done(history.preview(chosen)) catch refusal { :refused(refusal) }
+      outcome: Outcome = :done(history.erase(chosen)) catch refusal { :refused(refusal) }
+      expect outcome == model.erase(chosen) and preview == outcome
+      if outcome is :done(receipt) and receipt.is_complete() {
+        expect history.events_about(chosen).is_empty()
+          and history.snapshots_about(chosen).is_empty()
+      }
+    }
+    :restore => history = History.restore(empty_views(), history.to_saved())
+  }
+}
+
+test "a history agrees with the model after every step" (steps: List<Step>) {
+  var history = history_of([]), model = Model {}
+  for step in steps {
+    take_step(edit history, edit model, step)
+    expect history.entries.map(entry => copy entry.event()) == model.log
+    expect history.views == model.views_at(model.log.size)
+    expect history.views_at(model.log.size / 2) == model.views_at(model.log.size / 2)
+    expect history.snapshots.map(snapshot => snapshot.position) == model.snapshots
+    expect history.snapshots.all(snapshot => snapshot.views == model.views_at(snapshot.position))
+  }
+}
