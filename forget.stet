@@ -15,14 +15,15 @@ pub type History<Event: Erasable, State: View<Event>> {
   pub readonly views: Map<Text, State>,
   // In order of position.
   pub readonly snapshots: List<Snapshot<State>>,
-  pub readonly holds: List<Hold<Event.Subject>>,
+  pub readonly holds: Holds<Event.Subject>,
   empty_views: Map<Text, State>,
 }
 
 // Takes each view by its name, as it is before any event. An erasure can't remove what's already in
 // one.
 pub fn History.new(take empty_views: Map<Text, State>) -> History<Event, State> {
-  History { entries: [], views: empty_views, snapshots: [], holds: [], empty_views }
+  holds = Holds<Event.Subject> { on_subjects: Map(), on_ranges: [] }
+  History { entries: [], views: empty_views, snapshots: [], holds, empty_views }
 }
 
 // Adds an event to the end of the log, updates the views, and returns its position.

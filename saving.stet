@@ -7,7 +7,7 @@ part of forget
 pub data Saved<Event: Erasable> {
   entries: List<Entry<Event>>,
   snapshot_positions: List<Size>,
-  holds: List<Hold<Event.Subject>>,
+  holds: Holds<Event.Subject>,
 }
 
 pub Saved<Event: Json + Erasable of Json> is Json

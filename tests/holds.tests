@@ -30,7 +30,7 @@ test "an erasure can be completed once every hold is released" {
   history.hold_subject("lawsuit", :ann)
   history.hold_events("audit", 0, 99)
   history.hold_events("lawsuit", 0, 1)
-  expect history.holds_on(0) == ["lawsuit", "audit"]
+  expect history.holds_on(0) == ["audit", "lawsuit"]
 
   expect history.release_hold("lawsuit")
   expect not history.release_hold("lawsuit")
@@ -39,7 +39,7 @@ test "an erasure can be completed once every hold is released" {
   expect history.release_hold("audit")
   expect history.events_about([:ann]) == [0]
   expect history.erase([:ann]).is_complete()
-  expect history.events_about([:ann]).is_empty()
+  expect history.events_about([:ann]).is_empty() and history.holds.on_subjects.is_empty()
 }
 
 test "a hold on events about others doesn't appear in the receipt" {

@@ -50,7 +50,7 @@ fn Model.holds_on(self, position: Size, people: [Person]) -> List<Text> {
     }
   }
 
-  names
+  names.sorted()
 }
 
 fn anonymous(event: Event, chosen: [Person]) -> Event? {

@@ -43,7 +43,7 @@ test "snapshot positions may be out of order or repeated, but not past the end" 
 
 test "a saved log isn't read if its holds are missing, or one is back to front" {
   start = `{"entries":[],"snapshot_positions":[]`
-  hold = `,"holds":[{"name":"audit","scope":{"events":{"start":4,"end":5}}}]}`
+  hold = `,"holds":{"on_subjects":[],"on_ranges":[{"name":"audit","start":4,"end":5}]}}`
   expect json.try_decode<Saved<Event>>(start + hold) is not none
   expect json.try_decode<Saved<Event>>(start + hold.replace("5", "3")) is none
   expect json.try_decode<Saved<Event>>(start + "}") is none
