@@ -15,12 +15,68 @@ type Rebuilt<State> { views: Map<Text, State>, snapshots: List<Snapshot<State>> 
 // Erases these subjects from every event that isn't under a hold, and rebuilds the views and
 // snapshots. If it's refused, nothing changes.
 pub fn History.erase(edit self, subjects: [Event.Subject]) -> Receipt fails Refusal {
+  spec before = old self
+  spec chosen = Set.of(subjects)
+
+  // A refusal changes nothing.
+  claim if fails { identical(self, before) }
+
+  // No event moves, and one that's about others or under a hold stays as it is.
+  claim @entries.size == before.entries.size and identical(@holds, before.holds)
+  claim every position, entry in before.entries {
+    if not entry.involves(chosen) or before.is_held(position) {
+      identical(@entries[position], entry)
+    }
+  }
+
+  // Only a held event can still involve a subject, and then the receipt isn't complete.
+  claim if succeeds {
+    every position, entry in @entries {
+      if entry.involves(chosen) { before.is_held(position) and not result.is_complete() }
+    }
+  }
+
+  // The receipt lists each event about a subject as blanked, replaced or held, whichever it is, and
+  // lists no others.
+  claim if succeeds {
+    every position: Size {
+      is_about = before.entries.get(position) is some(entry) and entry.involves(chosen)
+      is_erased = is_about and not before.is_held(position)
+      result.blanked.has(position) == (is_erased and @entries[position] is :blank)
+        and result.replaced.has(position) == (is_erased and @entries[position] is :stand_in(_))
+        and result.lists_as_held(position) == (is_about and not is_erased)
+        and (if is_erased { @entries[position] is not :original(_) })
+    }
+  }
+
   Plan { replacements, rebuilt, receipt } = @plan(Set.of(subjects))
-  for position, entry in take replacements { @entries[position] = entry }
+  replace_entries(edit @entries, replacements)
   @snapshots.truncate(@snapshots.size - rebuilt.snapshots.size)
   @snapshots.append(take rebuilt.snapshots)
   @views = take rebuilt.views
   receipt
+}
+
+fn replace_entries<Event: Erasable>(
+  edit entries: List<Entry<Event>>,
+  replacements: Map<Size, Entry<Event>>,
+) {
+  claim entries.size == old entries.size
+  claim every position, entry in old entries {
+    identical(entries[position], replacements.get(position) else entry)
+  }
+
+  for position, entry in replacements {
+    invariant entries.size == old entries.size
+    invariant every other, was in old entries {
+      identical(
+        entries[other],
+        if _rest.has(other) { was } else { replacements.get(other) else was },
+      )
+    }
+
+    entries[position] = entry
+  }
 }
 
 // Returns the receipt or the refusal that `erase` would, without erasing anything.
@@ -29,8 +85,36 @@ pub fn History.preview(self, subjects: [Event.Subject]) -> Receipt fails Refusal
 }
 
 fn History.plan(self, chosen: Set<Event.Subject>) -> Plan<Event, State> fails Refusal {
+  claim if succeeds {
+    @is_erasure(chosen, result.replacements, result.receipt, @entries.size)
+  }
+
+  (replacements, listed) = @find_replacements(chosen)
+  var receipt = listed
+  rebuilt = @rebuild(replacements)
+  for index, before in @snapshots.last_items(rebuilt.snapshots.size) {
+    check_totals<Event, State>(before.views, rebuilt.snapshots[index].views, before.position)
+  }
+
+  check_totals<Event, State>(@views, rebuilt.views, @entries.size)
+  receipt.rebuilt_snapshots = rebuilt.snapshots.map(snapshot => snapshot.position)
+  receipt.changed_views = changed_views(@views, rebuilt.views)
+  if receipt.held_events.first() is some(held) {
+    receipt.held_snapshots = @snapshots_after(held.position)
+  }
+
+  Plan { replacements, rebuilt, receipt }
+}
+
+// Also returns a receipt that lists just the events.
+fn History.find_replacements(self, chosen: Set<Event.Subject>) -> (Map<Size, Entry<Event>>, Receipt)
+    fails Refusal {
+  claim if succeeds { @is_erasure(chosen, result.0, result.1, @entries.size) }
+
   var replacements = Map<Size, Entry<Event>>(), receipt = Receipt {}
   for position, entry in @entries {
+    invariant @is_erasure(chosen, replacements, receipt, position)
+
     if not entry.concerns_any(chosen) { continue }
     holds = @holds_on(position)
     if not holds.is_empty() {
@@ -48,19 +132,7 @@ fn History.plan(self, chosen: Set<Event.Subject>) -> Plan<Event, State> fails Re
     replacements[position] = replacement
   }
 
-  rebuilt = @rebuild(replacements)
-  for index, before in @snapshots.last_items(rebuilt.snapshots.size) {
-    check_totals<Event, State>(before.views, rebuilt.snapshots[index].views, before.position)
-  }
-
-  check_totals<Event, State>(@views, rebuilt.views, @entries.size)
-  receipt.rebuilt_snapshots = rebuilt.snapshots.map(snapshot => snapshot.position)
-  receipt.changed_views = changed_views(@views, rebuilt.views)
-  if receipt.held_events.first() is some(held) {
-    receipt.held_snapshots = @snapshots_after(held.position)
-  }
-
-  Plan { replacements, rebuilt, receipt }
+  (replacements, receipt)
 }
 
 // Rebuilds all that comes after the first replacement, in one pass over the log.
@@ -75,4 +147,26 @@ fn History.rebuild(self, replacements: Map<Size, Entry<Event>>) -> Rebuilt<State
 
   replay.advance_to(@entries.size, @entries, replacements)
   Rebuilt { views: replay.views, snapshots }
+}
+
+// Whether these replacements, and this receipt's lists of events, are right for the first `end`
+// entries.
+spec fn History.is_erasure(
+  self,
+  chosen: Set<Event.Subject>,
+  replacements: Map<Size, Entry<Event>>,
+  receipt: Receipt,
+  end: Int,
+) -> Bool {
+  every position: Size {
+    is_about = position < end and @entries.get(position) is some(entry) and entry.involves(chosen)
+    replacement = replacements.get(position)
+    replacements.has(position) == (is_about and not @is_held(position))
+      and (if replacement is some(entry) {
+        entry is not :original(_) and not entry.involves(chosen)
+      })
+      and receipt.blanked.has(position) == (replacement is some(:blank))
+      and receipt.replaced.has(position) == (replacement is some(:stand_in(_)))
+      and receipt.lists_as_held(position) == (is_about and @is_held(position))
+  }
 }

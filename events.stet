@@ -22,6 +22,11 @@ pub type Entry<Event: Erasable> = original(Event) | stand_in(Event) | blank
 
 // Returns the event or its stand-in, or none if it was blanked.
 pub fn Entry.event(self) -> read Event? {
+  claim (result is none) == (self is :blank)
+  claim if self is :original(event) | :stand_in(event) {
+    result is some(found) and identical(found, event)
+  }
+
   match self {
     :original(event) | :stand_in(event) => event
     :blank => none
@@ -33,13 +38,22 @@ pub fn Entry.subjects(self) -> List<Event.Subject> {
   if @event() is some(event) { event.subjects() } else { [] }
 }
 
+// Whether this entry is marked as involving any of these subjects.
+pub spec fn Entry.involves(self, chosen: Set<Event.Subject>) -> Bool {
+  @event() is some(event) and any subject in event.subjects() { chosen.has(subject) }
+}
+
 fn Entry.concerns_any(self, chosen: Set<Event.Subject>) -> Bool {
+  claim result == @involves(chosen)
+
   @subjects().any(subject => chosen.has(subject))
 }
 
 // Returns what takes this entry's place when the chosen subjects are erased. Returns none if the
 // program's stand-in can't be used.
 fn Entry.redacted(self, chosen: Set<Event.Subject>) -> Entry<Event>? {
+  claim if result is some(entry) { entry is not :original(_) and not entry.involves(chosen) }
+
   var event = copy @event() else return :blank
   subjects = @subjects()
   for subject in subjects {

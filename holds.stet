@@ -35,9 +35,19 @@ pub fn History.release_hold(edit self, name: Str) -> Bool {
   was_held
 }
 
+pub spec fn History.is_held(self, position: Int) -> Bool {
+  (any hold in @holds.on_ranges { hold.start <= position < hold.end })
+    or (@entries.get(position) is some(entry)
+      and entry.event() is some(event)
+      and any subject in event.subjects() {
+        @holds.on_subjects.get(subject) is some(names) and names.size > 0
+      })
+}
+
 // Returns the names of the holds on an event, sorted and without repeats.
 pub fn History.holds_on(self, position: Size) -> List<Text> {
   require position < @entries.size
+  claim (result.size > 0) == @is_held(position)
 
   var names = List<Text>()
   for subject in @entries[position].subjects() {

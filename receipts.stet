@@ -22,6 +22,10 @@ pub data HeldEvent { position: Size, holds: List<Text> }
 // Whether the subjects are gone. If not, erase them again once the holds are released.
 pub fn Receipt.is_complete(self) -> Bool { @held_events.is_empty() }
 
+pub spec fn Receipt.lists_as_held(self, position: Int) -> Bool {
+  any held in @held_events { held.position == position }
+}
+
 pub type Refusal =
   // These are all that differ at the earliest snapshot where any does, or else at the end of the
   // log.
