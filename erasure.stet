@@ -36,6 +36,14 @@ pub fn History.erase(edit self, subjects: [Event.Subject]) -> Receipt fails Refu
     }
   }
 
+  // No protected total changes, at the end of the log or in any snapshot, and no snapshot is lost.
+  claim keeps_totals<Event, State>(before.views, @views)
+  claim @snapshots.size == before.snapshots.size
+  claim every index, was in before.snapshots {
+    @snapshots[index].position == was.position
+      and keeps_totals<Event, State>(was.views, @snapshots[index].views)
+  }
+
   // The receipt lists each event about a subject as blanked, replaced or held, whichever it is, and
   // lists no others.
   claim if succeeds {
@@ -61,10 +69,7 @@ fn replace_entries<Event: Erasable>(
   edit entries: List<Entry<Event>>,
   replacements: Map<Size, Entry<Event>>,
 ) {
-  claim entries.size == old entries.size
-  claim every position, entry in old entries {
-    identical(entries[position], replacements.get(position) else entry)
-  }
+  claim identical(entries, with_replacements(old entries, replacements))
 
   for position, entry in replacements {
     invariant entries.size == old entries.size
@@ -89,14 +94,13 @@ fn History.plan(self, chosen: Set<Event.Subject>) -> Plan<Event, State> fails Re
     @is_erasure(chosen, result.replacements, result.receipt, @entries.size)
   }
 
+  claim if succeeds { @is_rebuild(result.replacements, result.rebuilt) }
+  claim if succeeds { @keeps_all_totals(result.rebuilt) }
+
   (replacements, listed) = @find_replacements(chosen)
   var receipt = listed
   rebuilt = @rebuild(replacements)
-  for index, before in @snapshots.last_items(rebuilt.snapshots.size) {
-    check_totals<Event, State>(before.views, rebuilt.snapshots[index].views, before.position)
-  }
-
-  check_totals<Event, State>(@views, rebuilt.views, @entries.size)
+  @check_all_totals(rebuilt)
   receipt.rebuilt_snapshots = rebuilt.snapshots.map(snapshot => snapshot.position)
   receipt.changed_views = changed_views(@views, rebuilt.views)
   if receipt.held_events.first() is some(held) {
@@ -137,16 +141,79 @@ fn History.find_replacements(self, chosen: Set<Event.Subject>) -> (Map<Size, Ent
 
 // Rebuilds all that comes after the first replacement, in one pass over the log.
 fn History.rebuild(self, replacements: Map<Size, Entry<Event>>) -> Rebuilt<State> {
-  first = replacements.keys().min() else return Rebuilt { views: @views, snapshots: [] }
-  var replay = Snapshot { position: first, views: @views_at(first) }
-  var snapshots = List<Snapshot<State>>()
-  for position in @snapshots_after(first) {
-    replay.advance_to(position, @entries, replacements)
-    snapshots.push(replay)
+  proved require every position, _ in replacements { position < @entries.size }
+  claim @is_rebuild(replacements, result)
+
+  spec log = with_replacements(@entries, replacements)
+  first = replacements.keys().min() else {
+    prove identical(log, @entries)
+    return Rebuilt { views: @views, snapshots: [] }
   }
 
-  replay.advance_to(@entries.size, @entries, replacements)
-  Rebuilt { views: replay.views, snapshots }
+  prove identical(log[..first], @entries[..first])
+  kept = @snapshots.partition_point(snapshot => snapshot.position <= first)
+  prove every index in 0..kept { @snapshots[index].position <= first }
+  prove every index in 0..kept {
+    identical(log[..@snapshots[index].position], @entries[..@snapshots[index].position])
+  }
+
+  var cursor = Snapshot { position: first, views: @views_at(first) }
+  var snapshots = List<Snapshot<State>>()
+  for index in kept..@snapshots.size {
+    invariant snapshots.size == index - kept
+    invariant cursor.position == if index == kept { first } else { @snapshots[index - 1].position }
+    invariant cursor.position <= @entries.size
+      and is_replay(cursor.views, @empty_views, log[..cursor.position])
+    invariant every at, snapshot in snapshots {
+      snapshot.position == @snapshots[kept + at].position
+        and is_replay(snapshot.views, @empty_views, log[..snapshot.position])
+    }
+
+    @replay(edit cursor, @snapshots[index].position, replacements)
+    snapshots.push(cursor)
+  }
+
+  @replay(edit cursor, @entries.size, replacements)
+  Rebuilt { views: cursor.views, snapshots }
+}
+
+fn History.check_all_totals(self, rebuilt: Rebuilt<State>) fails Refusal {
+  claim succeeds == @keeps_all_totals(rebuilt)
+
+  kept = @snapshots.size - rebuilt.snapshots.size
+  for index, snapshot in rebuilt.snapshots {
+    invariant every done in 0..index {
+      keeps_totals<Event, State>(@snapshots[kept + done].views, rebuilt.snapshots[done].views)
+    }
+
+    check_totals<Event, State>(@snapshots[kept + index].views, snapshot.views, snapshot.position)
+  }
+
+  check_totals<Event, State>(@views, rebuilt.views, @entries.size)
+}
+
+spec fn History.keeps_all_totals(self, rebuilt: Rebuilt<State>) -> Bool {
+  kept = @snapshots.size - rebuilt.snapshots.size
+  kept >= 0
+    and keeps_totals<Event, State>(@views, rebuilt.views)
+    and every index, snapshot in rebuilt.snapshots {
+      keeps_totals<Event, State>(@snapshots[kept + index].views, snapshot.views)
+    }
+}
+
+// Whether the views, the rebuilt snapshots and those that are kept all match the log once the
+// replacements are made.
+spec fn History.is_rebuild(
+  self,
+  replacements: Map<Size, Entry<Event>>,
+  rebuilt: Rebuilt<State>,
+) -> Bool {
+  log = with_replacements(@entries, replacements)
+  kept = @snapshots.size - rebuilt.snapshots.size
+  kept >= 0 and is_replay(rebuilt.views, @empty_views, log) and every index, was in @snapshots {
+    now = if index < kept { was } else { rebuilt.snapshots[index - kept] }
+    now.position == was.position and is_replay(now.views, @empty_views, log[..now.position])
+  }
 }
 
 // Whether these replacements, and this receipt's lists of events, are right for the first `end`

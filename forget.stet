@@ -18,6 +18,15 @@ pub type History<Event: Erasable, State: View<Event>> {
   pub readonly holds: Holds<Event.Subject>,
   empty_views: Map<Text, State>,
 }
+  // The views and snapshots hold just what the retained events give.
+  claim is_replay(@views, @empty_views, @entries)
+  claim every snapshot in @snapshots {
+    snapshot.position <= @entries.size
+      and is_replay(snapshot.views, @empty_views, @entries[..snapshot.position])
+  }
+  claim every later in 0..@snapshots.size {
+    every earlier in 0..later { @snapshots[earlier].position < @snapshots[later].position }
+  }
 
 // Takes each view by its name, as it is before any event. An erasure can't remove what's already in
 // one.
@@ -35,6 +44,8 @@ pub fn History.append(edit self, take event: Event) -> ignorable Size {
 fn History.push(edit self, take entry: Entry<Event>) {
   advance(edit @views, entry)
   @entries.push(entry)
+  prove identical(@entries[..@entries.size - 1], old @entries)
+  proof replay_continues(old @views, @views, @empty_views, @entries)
 }
 
 // Returns the positions of the events that concern any of these subjects, in order.

@@ -36,26 +36,51 @@ fn History.snapshots_after(self, event_position: Size) -> List<Size> {
 // Returns the views after the first `position` events, by replaying from the nearest snapshot.
 pub fn History.views_at(self, position: Size) -> Map<Text, State> {
   require position <= @entries.size
+  claim is_replay(result, @empty_views, @entries[..position])
 
   var start = Snapshot { position: 0, views: @empty_views }
   if @snapshots.last_where(snapshot => snapshot.position <= position) is some(nearest) {
     start = nearest
   }
 
-  start.advance_to(position, @entries, Map())
+  unchanged = Map<Size, Entry<Event>>()
+  prove identical(with_replacements(@entries, unchanged), @entries)
+  @replay(edit start, position, unchanged)
   start.views
 }
 
-// Replays the log from this snapshot up to `end`, as if the replacements had been made in it.
-fn Snapshot.advance_to<State: View<Event>, Event: Erasable>(
-  edit self,
+// Replays the log from a snapshot up to `end`, as if the replacements had been made in it.
+fn History.replay(
+  self,
+  edit snapshot: Snapshot<State>,
   end: Size,
-  entries: [Entry<Event>],
   replacements: Map<Size, Entry<Event>>,
 ) {
-  for position in @position..end {
-    advance(edit @views, replacements.get(position) else entries[position])
+  spec log = with_replacements(@entries, replacements)
+  proved require snapshot.position <= end <= @entries.size
+  proved require is_replay(snapshot.views, @empty_views, log[..snapshot.position])
+  claim snapshot.position == end and is_replay(snapshot.views, @empty_views, log[..end])
+
+  for position in snapshot.position..end {
+    invariant is_replay(snapshot.views, @empty_views, log[..position])
+
+    spec before = snapshot.views
+    advance(edit snapshot.views, replacements.get(position) else @entries[position])
+    prove identical(log[..position + 1][..position], log[..position])
+    proof replay_continues(before, snapshot.views, @empty_views, log[..position + 1])
   }
 
-  @position = end
+  snapshot.position = end
+}
+
+spec fn with_replacements<Event: Erasable>(
+  entries: [Entry<Event>],
+  replacements: Map<Size, Entry<Event>>,
+) -> [Entry<Event>] {
+  claim result.size == entries.size
+  claim every position, entry in entries {
+    identical(result[position], replacements.get(position) else entry)
+  }
+
+  range_list(0, entries.size).map(position => replacements.get(position) else entries[position])
 }

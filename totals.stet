@@ -11,27 +11,58 @@ AlteredTotal is Shown {
   }
 }
 
+// Whether each protected total of each view is the same in both versions.
+pub spec fn keeps_totals<Event, State: View<Event>>(
+  before: Map<Text, State>,
+  after: Map<Text, State>,
+) -> Bool {
+  every view, was in before {
+    after.get(view) is some(now) and are_same(was.protected_totals(), now.protected_totals())
+  }
+}
+
 // Fails with every total that differs between two versions of the views at one position.
 fn check_totals<Event, State: View<Event>>(
   before: Map<Text, State>,
   after: Map<Text, State>,
   position: Size,
 ) fails Refusal {
+  claim succeeds == keeps_totals<Event, State>(before, after)
+
   var altered = List<AlteredTotal>()
   for view, state in before {
+    invariant altered.is_empty() == every name, was in before {
+      _rest.has(name)
+        or (after.get(name) is some(now)
+          and are_same(was.protected_totals(), now.protected_totals()))
+    }
+
     old_totals = state.protected_totals()
     new_totals = after[view].protected_totals()
-    for total in Set.of(old_totals.keys() + new_totals.keys()) {
+    for total in differing(old_totals, new_totals) {
       (was, now) = (amount(old_totals, total), amount(new_totals, total))
-      if was != now {
-        altered.push(AlteredTotal { view, total, position, before: was, after: now })
-      }
+      altered.push(AlteredTotal { view, total, position, before: was, after: now })
     }
   }
 
   if not altered.is_empty() { fail :alters_totals(altered) }
 }
 
+fn differing(before: Map<Text, Int>, after: Map<Text, Int>) -> List<Text> {
+  claim every name: Text {
+    result.has(name) == ((before.get(name) else 0) != (after.get(name) else 0))
+  }
+
+  claim result.is_empty() == are_same(before, after)
+
+  names = before.keys() + after.keys().filter(name => not before.has(name))
+  names.filter(name => amount(before, name) != amount(after, name))
+}
+
 // A total that isn't listed has had nothing added to it. So a balance of 0 may vanish with its
 // owner.
 fn amount(totals: Map<Text, Int>, name: Str) -> Int { totals.get(name) else 0 }
+
+pub spec fn are_same(before: Map<Text, Int>, after: Map<Text, Int>) -> Bool {
+  every name: Text { (before.get(name) else 0) == (after.get(name) else 0) }
+}

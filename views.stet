@@ -12,11 +12,84 @@ pub trait View<Event>: Owned + Copy + Equal {
 }
 
 fn advance<Event: Erasable, State: View<Event>>(edit views: Map<Text, State>, entry: Entry<Event>) {
+  claim is_advance(old views, entry, views)
+
   event = entry.event() else return
-  for _, edit view in views { view.apply(event) }
+  for _, edit view in views {
+    invariant every other: Text {
+      views.has(other) == (old views).has(other)
+        and if (old views).get(other) is some(was) {
+          identical(
+            some(views[other]),
+            if _rest.has(other) { some(was) } else { advanced(was, entry) },
+          )
+        }
+    }
+
+    view.apply(event)
+  }
 }
 
 // The names of the views that differ between two versions.
 fn changed_views<State: Equal>(before: Map<Text, State>, after: Map<Text, State>) -> List<Text> {
   before.keys().filter(name => before[name] != after[name])
+}
+
+spec fn is_advance<Event: Erasable, State: View<Event>>(
+  before: Map<Text, State>,
+  entry: Entry<Event>,
+  after: Map<Text, State>,
+) -> Bool {
+  every name: Text {
+    after.has(name) == before.has(name)
+      and if before.get(name) is some(view) { identical(some(after[name]), advanced(view, entry)) }
+  }
+}
+
+// Whether these views are just what the empty ones become after these entries.
+spec fn is_replay<Event: Erasable, State: View<Event>>(
+  views: Map<Text, State>,
+  empty_views: Map<Text, State>,
+  entries: [Entry<Event>],
+) -> Bool {
+  every name: Text {
+    views.has(name) == empty_views.has(name)
+      and if empty_views.get(name) is some(empty) {
+        identical(some(views[name]), replayed(empty, entries))
+      }
+  }
+}
+
+spec fn replayed<Event: Erasable, State: View<Event>>(
+  start: State,
+  entries: [Entry<Event>],
+) -> State? {
+  last = entries.last() else return start
+  view = replayed(start, entries[..entries.size - 1]) else return none
+  advanced(view, last)
+}
+
+// Only claims call this. To a proof, its result is none if the program's `apply` panics, as it
+// might by overflowing.
+fn advanced<Event: Erasable, State: View<Event>>(start: State, entry: Entry<Event>) -> State? {
+  var view = copy start
+  if entry.event() is some(event) { view.apply(event) }
+  view
+}
+
+proof fn replay_continues<Event: Erasable, State: View<Event>>(
+  before: Map<Text, State>,
+  after: Map<Text, State>,
+  empty_views: Map<Text, State>,
+  entries: [Entry<Event>],
+) {
+  require entries.size > 0, is_replay(before, empty_views, entries[..entries.size - 1])
+  require is_advance(before, entries[entries.size - 1], after)
+  claim is_replay(after, empty_views, entries)
+
+  prove every name, empty in empty_views {
+    identical(replayed(empty, entries), advanced(before[name], entries[entries.size - 1]))
+  } by {
+    unfold replayed(empty, entries) 1
+  }
 }
