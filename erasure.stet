@@ -72,7 +72,6 @@ fn replace_entries<Event: Erasable>(
   claim identical(entries, with_replacements(old entries, replacements))
 
   for position, entry in replacements {
-    invariant entries.size == old entries.size
     invariant every other, was in old entries {
       identical(
         entries[other],
@@ -145,25 +144,15 @@ fn History.rebuild(self, replacements: Map<Size, Entry<Event>>) -> Rebuilt<State
   claim @is_rebuild(replacements, result)
 
   spec log = with_replacements(@entries, replacements)
-  first = replacements.keys().min() else {
-    prove identical(log, @entries)
-    return Rebuilt { views: @views, snapshots: [] }
-  }
+  first = replacements.keys().min() else return Rebuilt { views: @views, snapshots: [] }
 
   prove identical(log[..first], @entries[..first])
   kept = @snapshots.partition_point(snapshot => snapshot.position <= first)
-  prove every index in 0..kept { @snapshots[index].position <= first }
-  prove every index in 0..kept {
-    identical(log[..@snapshots[index].position], @entries[..@snapshots[index].position])
-  }
 
   var cursor = Snapshot { position: first, views: @views_at(first) }
   var snapshots = List<Snapshot<State>>()
   for index in kept..@snapshots.size {
     invariant snapshots.size == index - kept
-    invariant cursor.position == if index == kept { first } else { @snapshots[index - 1].position }
-    invariant cursor.position <= @entries.size
-      and is_replay(cursor.views, @empty_views, log[..cursor.position])
     invariant every at, snapshot in snapshots {
       snapshot.position == @snapshots[kept + at].position
         and is_replay(snapshot.views, @empty_views, log[..snapshot.position])

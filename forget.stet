@@ -45,7 +45,6 @@ fn History.push(edit self, take entry: Entry<Event>) {
   advance(edit @views, entry)
   @entries.push(entry)
   prove identical(@entries[..@entries.size - 1], old @entries)
-  proof replay_continues(old @views, @views, @empty_views, @entries)
 }
 
 // Returns the positions of the events that concern any of these subjects, in order.

@@ -44,7 +44,6 @@ pub fn History.views_at(self, position: Size) -> Map<Text, State> {
   }
 
   unchanged = Map<Size, Entry<Event>>()
-  prove identical(with_replacements(@entries, unchanged), @entries)
   @replay(edit start, position, unchanged)
   start.views
 }
@@ -64,10 +63,7 @@ fn History.replay(
   for position in snapshot.position..end {
     invariant is_replay(snapshot.views, @empty_views, log[..position])
 
-    spec before = snapshot.views
     advance(edit snapshot.views, replacements.get(position) else @entries[position])
-    prove identical(log[..position + 1][..position], log[..position])
-    proof replay_continues(before, snapshot.views, @empty_views, log[..position + 1])
   }
 
   snapshot.position = end

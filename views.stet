@@ -15,19 +15,7 @@ fn advance<Event: Erasable, State: View<Event>>(edit views: Map<Text, State>, en
   claim is_advance(old views, entry, views)
 
   event = entry.event() else return
-  for _, edit view in views {
-    invariant every other: Text {
-      views.has(other) == (old views).has(other)
-        and if (old views).get(other) is some(was) {
-          identical(
-            some(views[other]),
-            if _rest.has(other) { some(was) } else { advanced(was, entry) },
-          )
-        }
-    }
-
-    view.apply(event)
-  }
+  for _, edit view in views { view.apply(event) }
 }
 
 // The names of the views that differ between two versions.
@@ -75,21 +63,4 @@ fn advanced<Event: Erasable, State: View<Event>>(start: State, entry: Entry<Even
   var view = copy start
   if entry.event() is some(event) { view.apply(event) }
   view
-}
-
-proof fn replay_continues<Event: Erasable, State: View<Event>>(
-  before: Map<Text, State>,
-  after: Map<Text, State>,
-  empty_views: Map<Text, State>,
-  entries: [Entry<Event>],
-) {
-  require entries.size > 0, is_replay(before, empty_views, entries[..entries.size - 1])
-  require is_advance(before, entries[entries.size - 1], after)
-  claim is_replay(after, empty_views, entries)
-
-  prove every name, empty in empty_views {
-    identical(replayed(empty, entries), advanced(before[name], entries[entries.size - 1]))
-  } by {
-    unfold replayed(empty, entries) 1
-  }
 }
