@@ -6,7 +6,7 @@ pub module
 import bytes { Bytes }
 import json { Json }
 
-part events, views, snapshots, totals, holds, erasure, receipts, saving
+part events, views, snapshots, totals, holds, erasure, receipts, saving, proofs/terms
 
 // A log of events, with the views that are derived from it. Positions count from 0, and an event
 // keeps its position for good.

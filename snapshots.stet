@@ -68,15 +68,3 @@ fn History.replay(
 
   snapshot.position = end
 }
-
-spec fn with_replacements<Event: Erasable>(
-  entries: [Entry<Event>],
-  replacements: Map<Size, Entry<Event>>,
-) -> [Entry<Event>] {
-  claim result.size == entries.size
-  claim every position, entry in entries {
-    identical(result[position], replacements.get(position) else entry)
-  }
-
-  range_list(0, entries.size).map(position => replacements.get(position) else entries[position])
-}

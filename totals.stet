@@ -17,7 +17,7 @@ pub spec fn keeps_totals<Event, State: View<Event>>(
   after: Map<Text, State>,
 ) -> Bool {
   every view, was in before {
-    after.get(view) is some(now) and are_same(was.protected_totals(), now.protected_totals())
+    after.get(view) is some(now) and are_same_totals(was.protected_totals(), now.protected_totals())
   }
 }
 
@@ -34,12 +34,12 @@ fn check_totals<Event, State: View<Event>>(
     invariant altered.is_empty() == every name, was in before {
       _rest.has(name)
         or (after.get(name) is some(now)
-          and are_same(was.protected_totals(), now.protected_totals()))
+          and are_same_totals(was.protected_totals(), now.protected_totals()))
     }
 
     old_totals = state.protected_totals()
     new_totals = after[view].protected_totals()
-    for total in differing(old_totals, new_totals) {
+    for total in altered_names(old_totals, new_totals) {
       (was, now) = (amount(old_totals, total), amount(new_totals, total))
       altered.push(AlteredTotal { view, total, position, before: was, after: now })
     }
@@ -48,12 +48,12 @@ fn check_totals<Event, State: View<Event>>(
   if not altered.is_empty() { fail :alters_totals(altered) }
 }
 
-fn differing(before: Map<Text, Int>, after: Map<Text, Int>) -> List<Text> {
+fn altered_names(before: Map<Text, Int>, after: Map<Text, Int>) -> List<Text> {
   claim every name: Text {
     result.has(name) == ((before.get(name) else 0) != (after.get(name) else 0))
   }
 
-  claim result.is_empty() == are_same(before, after)
+  claim result.is_empty() == are_same_totals(before, after)
 
   names = before.keys() + after.keys().filter(name => not before.has(name))
   names.filter(name => amount(before, name) != amount(after, name))
@@ -63,6 +63,6 @@ fn differing(before: Map<Text, Int>, after: Map<Text, Int>) -> List<Text> {
 // owner.
 fn amount(totals: Map<Text, Int>, name: Str) -> Int { totals.get(name) else 0 }
 
-pub spec fn are_same(before: Map<Text, Int>, after: Map<Text, Int>) -> Bool {
+pub spec fn are_same_totals(before: Map<Text, Int>, after: Map<Text, Int>) -> Bool {
   every name: Text { (before.get(name) else 0) == (after.get(name) else 0) }
 }

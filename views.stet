@@ -23,17 +23,6 @@ fn changed_views<State: Equal>(before: Map<Text, State>, after: Map<Text, State>
   before.keys().filter(name => before[name] != after[name])
 }
 
-spec fn is_advance<Event: Erasable, State: View<Event>>(
-  before: Map<Text, State>,
-  entry: Entry<Event>,
-  after: Map<Text, State>,
-) -> Bool {
-  every name: Text {
-    after.has(name) == before.has(name)
-      and if before.get(name) is some(view) { identical(some(after[name]), advanced(view, entry)) }
-  }
-}
-
 // Whether these views are just what the empty ones become after these entries.
 spec fn is_replay<Event: Erasable, State: View<Event>>(
   views: Map<Text, State>,

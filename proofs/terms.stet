@@ -1,0 +1,72 @@
+// Terms that only the claims of private helpers use.
+
+part of forget
+
+spec fn is_advance<Event: Erasable, State: View<Event>>(
+  before: Map<Text, State>,
+  entry: Entry<Event>,
+  after: Map<Text, State>,
+) -> Bool {
+  every name: Text {
+    after.has(name) == before.has(name)
+      and if before.get(name) is some(view) { identical(some(after[name]), advanced(view, entry)) }
+  }
+}
+
+spec fn with_replacements<Event: Erasable>(
+  entries: [Entry<Event>],
+  replacements: Map<Size, Entry<Event>>,
+) -> [Entry<Event>] {
+  claim result.size == entries.size
+  claim every position, entry in entries {
+    identical(result[position], replacements.get(position) else entry)
+  }
+
+  range_list(0, entries.size).map(position => replacements.get(position) else entries[position])
+}
+
+spec fn History.keeps_all_totals(self, rebuilt: Rebuilt<State>) -> Bool {
+  kept = @snapshots.size - rebuilt.snapshots.size
+  kept >= 0
+    and keeps_totals<Event, State>(@views, rebuilt.views)
+    and every index, snapshot in rebuilt.snapshots {
+      keeps_totals<Event, State>(@snapshots[kept + index].views, snapshot.views)
+    }
+}
+
+// Whether the views, the rebuilt snapshots and those that are kept all match the log once the
+// replacements are made.
+spec fn History.is_rebuild(
+  self,
+  replacements: Map<Size, Entry<Event>>,
+  rebuilt: Rebuilt<State>,
+) -> Bool {
+  log = with_replacements(@entries, replacements)
+  kept = @snapshots.size - rebuilt.snapshots.size
+  kept >= 0 and is_replay(rebuilt.views, @empty_views, log) and every index, was in @snapshots {
+    now = if index < kept { was } else { rebuilt.snapshots[index - kept] }
+    now.position == was.position and is_replay(now.views, @empty_views, log[..now.position])
+  }
+}
+
+// Whether these replacements, and this receipt's lists of events, are right for the first `end`
+// entries.
+spec fn History.is_erasure(
+  self,
+  chosen: Set<Event.Subject>,
+  replacements: Map<Size, Entry<Event>>,
+  receipt: Receipt,
+  end: Int,
+) -> Bool {
+  every position: Size {
+    is_about = position < end and @entries.get(position) is some(entry) and entry.involves(chosen)
+    replacement = replacements.get(position)
+    replacements.has(position) == (is_about and not @is_held(position))
+      and (if replacement is some(entry) {
+        entry is not :original(_) and not entry.involves(chosen)
+      })
+      and receipt.blanked.has(position) == (replacement is some(:blank))
+      and receipt.replaced.has(position) == (replacement is some(:stand_in(_)))
+      and receipt.lists_as_held(position) == (is_about and @is_held(position))
+  }
+}
