@@ -37,6 +37,8 @@ pub fn History.new(take empty_views: Map<Text, State>) -> History<Event, State> 
 
 // Adds an event to the end of the log, updates the views, and returns its position.
 pub fn History.append(edit self, take event: Event) -> ignorable Size {
+  claim result == old @entries.size and identical(@entries, old @entries + [:original(old event)])
+
   @push(:original(event))
   @entries.size - 1
 }
@@ -49,6 +51,12 @@ fn History.push(edit self, take entry: Entry<Event>) {
 
 // Returns the positions of the events that concern any of these subjects, in order.
 pub fn History.events_about(self, subjects: [Event.Subject]) -> List<Size> {
+  claim result.is_sorted()
+  claim every position: Size {
+    result.has(position)
+      == (@entries.get(position) is some(entry) and entry.involves(Set.of(subjects)))
+  }
+
   chosen = Set.of(subjects)
   var positions = List<Size>()
   for position, entry in @entries {

@@ -11,12 +11,20 @@ pub data RangeHold { name: Text, start: Size, end: Size } where start < end
 
 // Holds every event that concerns this subject, even against the erasure of someone else in it.
 pub fn History.hold_subject(edit self, name: Str, subject: Event.Subject) {
+  claim @holds.on_subjects.get(subject) is some(names) and names.has(name)
+  claim every position: Size {
+    if (old self).is_held(position) { @is_held(position) }
+  }
+
   @holds.on_subjects.get_or_insert(subject, []).push_unique(name)
 }
 
 // Holds the events from `start` up to `end`, which is left out.
 pub fn History.hold_events(edit self, name: Str, start: Size, end: Size) {
   require start < end
+  claim every position: Size {
+    @is_held(position) == ((old self).is_held(position) or start <= position < end)
+  }
 
   @holds.on_ranges.push(RangeHold { name, start, end })
 }

@@ -25,6 +25,13 @@ pub fn History.drop_snapshot(edit self, position: Int) -> ignorable Bool {
 // Returns the positions of the snapshots that are marked as involving any of these subjects, which
 // are those taken after an event about one.
 pub fn History.snapshots_about(self, subjects: [Event.Subject]) -> List<Size> {
+  claim every position: Size {
+    result.has(position) == any snapshot in @snapshots {
+      snapshot.position == position
+        and any index in 0..position { @entries[index].involves(Set.of(subjects)) }
+    }
+  }
+
   first = @events_about(subjects).first() else return []
   @snapshots_after(first)
 }
