@@ -19,6 +19,10 @@ pub data Receipt {
 
 pub data HeldEvent { position: Size, holds: List<Text> }
 
+HeldEvent is Shown {
+  fn text(self) -> Text { "event {@position} is held for {@holds.join(", ")}" }
+}
+
 // Whether the subjects are gone. If not, erase them again once the holds are released.
 pub fn Receipt.is_complete(self) -> Bool { @held_events.is_empty() }
 

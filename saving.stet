@@ -13,6 +13,7 @@ pub data Saved<Event: Erasable> {
 pub Saved<Event: Json + Erasable of Json> is Json
 pub Saved<Event: Bytes<For> + Erasable of Bytes<For>> is Bytes
 pub Receipt is Json, Bytes
+pub HeldEvent is Json, Bytes
 
 pub data SnapshotPastEnd { position: Size, log_size: Size }
 

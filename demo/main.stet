@@ -65,9 +65,7 @@ fn print_receipt(receipt: Receipt) {
   Console.print(
     "  rebuilt snapshots {receipt.rebuilt_snapshots}, and changed views {receipt.changed_views}"
   )
-  for held in receipt.held_events {
-    Console.print("  event {held.position} is held for {held.holds.join(", ")}")
-  }
+  for held in receipt.held_events { Console.print("  {held}") }
 
   Console.print(if receipt.is_complete() { "  complete" } else { "  not complete" })
 }
@@ -110,5 +108,11 @@ fn main() {
   forget_customer(edit history, bob)
 
   Console.print("What's left:")
-  for position, entry in history.entries { Console.print("  {position}: {entry}") }
+  for position, entry in history.entries {
+    Console.print(match entry {
+      :original(event) => "  {position}: {event}"
+      :stand_in(event) => "  {position}: {event}, a stand-in"
+      :blank => "  {position}: blank"
+    })
+  }
 }

@@ -22,8 +22,8 @@ test "both customers are forgotten in the end" {
     What's left:
       0: blank
       1: blank
-      2: stand_in(paid(none, 1200))
-      3: stand_in(paid(none, 300))
+      2: paid(none, 1200), a stand-in
+      3: paid(none, 300), a stand-in
       4: blank
       5: blank
     """
