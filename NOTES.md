@@ -13,3 +13,13 @@
 5. An event that's under a hold is never changed.
 6. Views and snapshots hold only what the retained events give, so nothing that was erased lingers in them.
 7. The receipt tells the truth: it lists all that was erased and all that was held, and nothing else.
+
+## Other rules
+- A protected total that a view leaves out counts as 0, so one may appear or vanish only if it's 0.
+- A refusal names all the totals that differ at the earliest place where any does.
+- A hold on a subject covers every event about them, even when it's someone else in that event who asks to be erased.
+- Holds cover events that are appended later. They don't cover snapshots, which are rebuilt with the held events left in, and can be dropped.
+- A hold on a subject who has no events doesn't stop their erasure from being complete, and keeps their id until it's released.
+- Blanking an event takes it from all of its subjects. To keep it for the others, give a stand-in.
+- Erasing a subject who has no events succeeds with an empty receipt, so an erasure is safe to repeat.
+- Only the positions of snapshots are saved. Restoring replays the whole log, and refuses a position that's past its end.
