@@ -154,6 +154,8 @@ fn History.rebuild(self, replacements: Map<Size, Entry<Event>>) -> Rebuilt<State
   var snapshots = List<Snapshot<State>>()
   for index in kept..@snapshots.size {
     invariant snapshots.size == index - kept
+
+    // Each snapshot so far has been rebuilt at its old position, from the log as it will be.
     invariant every at, snapshot in snapshots {
       snapshot.position == @snapshots[kept + at].position
         and is_replay(snapshot.views, @empty_views, log[..snapshot.position])
