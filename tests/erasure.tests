@@ -69,3 +69,23 @@ test "a stand-in that keeps the subject, or names someone new, is refused" {
   expect history.erase(["ann"]) fails :bad_stand_in(1)
   expect history.entries == before.entries
 }
+
+test "a stand-in can't bring back someone who was erased earlier" {
+  var history = History<Letter, Unused>.new(Map())
+  history.append(Letter { names: ["ann"], stand_in_names: [] })
+  history.append(Letter { names: ["bob"], stand_in_names: ["ann"] })
+  expect history.erase(["ann"]).is_complete()
+  expect history.erase(["bob"]) fails :bad_stand_in(1)
+  expect history.events_about(["ann"]).is_empty()
+}
+
+test "the first bad stand-in is the one that's named, unless its event is held" {
+  var history = History<Letter, Unused>.new(Map())
+  for _ in 0..3 {
+    history.append(Letter { names: ["ann"], stand_in_names: ["ann"] })
+  }
+
+  expect history.erase(["ann"]) fails :bad_stand_in(0)
+  history.hold_events("audit", 0, 1)
+  expect history.erase(["ann"]) fails :bad_stand_in(1)
+}
