@@ -53,3 +53,14 @@ test "totals are compared with the held events left in" {
   history.hold_events("audit", 0, 1)
   expect history.erase([:ann]) fails :alters_totals(_)
 }
+
+test "releasing a hold leaves the others on the same subject and the same events" {
+  var history = history_of([:paid(:ann, 500), :paid(:bob, 70)])
+  for name in ["audit", "audit 2", ""] {
+    history.hold_subject(name, :ann)
+    history.hold_events(name, 1, 2)
+  }
+
+  expect history.release_hold("audit")
+  expect history.holds_on(each(0, 1)) == ["", "audit 2"]
+}

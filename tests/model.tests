@@ -152,5 +152,8 @@ test "a history agrees with the model after every step" (steps: List<Step>) {
     expect history.views_at(model.log.size / 2) == model.views_at(model.log.size / 2)
     expect history.snapshots.map(snapshot => snapshot.position) == model.snapshots
     expect history.snapshots.all(snapshot => snapshot.views == model.views_at(snapshot.position))
+    for position, slot in model.log {
+      expect history.holds_on(position) == model.holds_on(position, slot?.subjects() else [])
+    }
   }
 }

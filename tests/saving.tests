@@ -1,7 +1,7 @@
 import bytes
-import forget { History, Receipt, Saved, SnapshotPastEnd }
+import forget { Entry, History, Holds, Receipt, Saved, SnapshotPastEnd }
 import json
-import ./shop { Event, Report, empty_views, history_of }
+import ./shop { Event, Person, Report, empty_views, history_of }
 
 fn restored(saved: Saved<Event>) -> History<Event, Report> { History.restore(empty_views(), saved) }
 
@@ -47,4 +47,23 @@ test "a saved log isn't read if its holds are missing, or one is back to front" 
   expect json.try_decode<Saved<Event>>(start + hold) is not none
   expect json.try_decode<Saved<Event>>(start + hold.replace("5", "3")) is none
   expect json.try_decode<Saved<Event>>(start + "}") is none
+}
+
+test "a hold on events that are still to come is in force after a restore" {
+  start = each(8, 1000)
+  var history = history_of([])
+  history.hold_events("audit", start, start + 1)
+  history.hold_subject("lawsuit", :bob)
+  history = restored(json.decode<Saved<Event>>(json.encode(history.to_saved())))
+
+  for _ in 0..=start { history.append(:paid(:ann, 1)) }
+  history.append(:paid(:bob, 1))
+  expect history.erase([:ann, :bob]).held_events.map(held => held.position) == [start, start + 1]
+}
+
+test "any log and any holds read back" (entries: List<Entry<Event>>, holds: Holds<Person>) {
+  saved = Saved<Event> { entries, snapshot_positions: [entries.size], holds }
+  expect restored(saved).to_saved() == saved
+  expect json.decode<Saved<Event>>(json.encode(saved)) == saved
+  expect bytes.try_decode<Saved<Event>>(bytes.encode(saved)) == saved
 }
