@@ -29,6 +29,20 @@ pub fn History.erase(edit self, subjects: [Event.Subject]) -> Receipt fails Refu
     }
   }
 
+  // Each of the others becomes just the stand-in or the blank that the program gave for it.
+  claim if succeeds {
+    every position, entry in before.entries {
+      if entry.involves(chosen) and not before.is_held(position) {
+        identical(some(@entries[position]), entry.offered(chosen))
+      }
+    }
+  }
+
+  // No event gains a subject, so nobody who was erased earlier comes back.
+  claim every position, entry in @entries {
+    every subject in entry.subjects() { before.entries[position].subjects().has(subject) }
+  }
+
   // Only a held event can still involve a subject, and then the receipt isn't complete.
   claim if succeeds {
     every position, entry in @entries {

@@ -52,11 +52,18 @@ fn Entry.concerns_any(self, chosen: Set<Event.Subject>) -> Bool {
 // Returns what takes this entry's place when the chosen subjects are erased. Returns none if the
 // program's stand-in can't be used.
 fn Entry.redacted(self, chosen: Set<Event.Subject>) -> Entry<Event>? {
-  claim if result is some(entry) { entry is not :original(_) and not entry.involves(chosen) }
+  claim @offered(chosen) is some(entry)
+    and if entry.is_anonymous(self, chosen) {
+      identical(result, some(entry))
+    } else {
+      result is none
+    }
 
   var event = copy @event() else return :blank
   subjects = @subjects()
-  for subject in subjects {
+  for index, subject in subjects {
+    invariant identical(@offered(chosen), offered_for(event, subjects[index..], chosen))
+
     if not chosen.has(subject) or not event.subjects().has(subject) { continue }
     :stand_in(next) = event.without(subject) else return :blank
     event = next
@@ -67,4 +74,37 @@ fn Entry.redacted(self, chosen: Set<Event.Subject>) -> Entry<Event>? {
   is_anonymous =
     event.subjects().all(subject => named_before.has(subject) and not chosen.has(subject))
   if is_anonymous { :stand_in(event) } else { none }
+}
+
+// Whether this entry names no chosen subject, and nobody whom the one that it replaces didn't.
+pub spec fn Entry.is_anonymous(self, replaced: Entry<Event>, chosen: Set<Event.Subject>) -> Bool {
+  every subject in @subjects() { replaced.subjects().has(subject) and not chosen.has(subject) }
+}
+
+// What the program offers in this entry's place, whether or not it's anonymous. That's none only if
+// the program's own code panics.
+pub spec fn Entry.offered(self, chosen: Set<Event.Subject>) -> Entry<Event>? {
+  event = @event() else return :blank
+  offered_for(event, event.subjects(), chosen)
+}
+
+// Asks about each of these subjects in turn, if they're chosen, until the answer is a blank.
+spec fn offered_for<Event: Erasable>(
+  event: Event,
+  subjects: [Event.Subject],
+  chosen: Set<Event.Subject>,
+) -> Entry<Event>? {
+  claim result is not some(:original(_))
+
+  subject = subjects.first() else return :stand_in(event)
+  if not chosen.has(subject) { return offered_for(event, subjects[1..], chosen) }
+  match try answer_about(event, subject) {
+    :blank => :blank
+    :stand_in(next) => offered_for(next, subjects[1..], chosen)
+  }
+}
+
+// Only claims call this. To a proof, its result is none if the program's code panics.
+fn answer_about<Event: Erasable>(event: Event, subject: Event.Subject) -> Redaction<Event>? {
+  if event.subjects().has(subject) { event.without(subject) } else { :stand_in(event) }
 }

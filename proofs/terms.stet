@@ -63,7 +63,8 @@ spec fn History.is_erasure(
     replacement = replacements.get(position)
     replacements.has(position) == (is_about and not @is_held(position))
       and (if replacement is some(entry) {
-        entry is not :original(_) and not entry.involves(chosen)
+        identical(some(entry), @entries[position].offered(chosen))
+          and entry.is_anonymous(@entries[position], chosen)
       })
       and receipt.blanked.has(position) == (replacement is some(:blank))
       and receipt.replaced.has(position) == (replacement is some(:stand_in(_)))
