@@ -28,6 +28,10 @@ fn check_totals<Event, State: View<Event>>(
   position: Size,
 ) fails Refusal {
   claim succeeds == keeps_totals<Event, State>(before, after)
+  claim if fails refusal {
+    refusal is :alters_totals(named)
+      and names_differences<Event, State>(named, before, after, position)
+  }
 
   var altered = List<AlteredTotal>()
   for view, state in before {
@@ -37,15 +41,39 @@ fn check_totals<Event, State: View<Event>>(
           and are_same_totals(was.protected_totals(), now.protected_totals()))
     }
 
+    invariant every item: AlteredTotal {
+      altered.has(item)
+        == (item.position == position
+          and is_difference<Event, State>(item, before, after)
+          and not _rest.has(item.view))
+    }
+
     old_totals = state.protected_totals()
     new_totals = after[view].protected_totals()
-    for total in altered_names(old_totals, new_totals) {
-      (was, now) = (amount(old_totals, total), amount(new_totals, total))
-      altered.push(AlteredTotal { view, total, position, before: was, after: now })
-    }
+    altered.append(altered_in_view(view, position, old_totals, new_totals))
   }
 
   if not altered.is_empty() { fail :alters_totals(altered) }
+}
+
+fn altered_in_view(
+  view: Str,
+  position: Size,
+  before: Map<Text, Int>,
+  after: Map<Text, Int>,
+) -> List<AlteredTotal> {
+  claim result.is_empty() == are_same_totals(before, after)
+  claim every altered: AlteredTotal {
+    result.has(altered)
+      == (altered.view == view
+        and altered.position == position
+        and altered.is_change(before, after))
+  }
+
+  altered_names(before, after).map(total => {
+    (was, now) = (amount(before, total), amount(after, total))
+    AlteredTotal { view, total, position, before: was, after: now }
+  })
 }
 
 fn altered_names(before: Map<Text, Int>, after: Map<Text, Int>) -> List<Text> {
@@ -65,4 +93,11 @@ fn amount(totals: Map<Text, Int>, name: Str) -> Int { totals.get(name) else 0 }
 
 pub spec fn are_same_totals(before: Map<Text, Int>, after: Map<Text, Int>) -> Bool {
   every name: Text { (before.get(name) else 0) == (after.get(name) else 0) }
+}
+
+// Whether this total differs between two versions of a view's totals, by just these figures.
+spec fn AlteredTotal.is_change(self, before: Map<Text, Int>, after: Map<Text, Int>) -> Bool {
+  @before != @after
+    and @before == (before.get(@total) else 0)
+    and @after == (after.get(@total) else 0)
 }

@@ -71,3 +71,27 @@ spec fn History.is_erasure(
       and receipt.lists_as_held(position) == (is_about and @is_held(position))
   }
 }
+
+// Whether some protected total differs between two versions of the views at a position, and these
+// are all of those that do, with their figures.
+spec fn names_differences<Event, State: View<Event>>(
+  named: [AlteredTotal],
+  before: Map<Text, State>,
+  after: Map<Text, State>,
+  position: Int,
+) -> Bool {
+  named.size > 0 and every altered: AlteredTotal {
+    named.has(altered)
+      == (altered.position == position and is_difference<Event, State>(altered, before, after))
+  }
+}
+
+spec fn is_difference<Event, State: View<Event>>(
+  altered: AlteredTotal,
+  before: Map<Text, State>,
+  after: Map<Text, State>,
+) -> Bool {
+  before.get(altered.view) is some(was)
+    and after.get(altered.view) is some(now)
+    and altered.is_change(was.protected_totals(), now.protected_totals())
+}
