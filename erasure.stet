@@ -21,6 +21,9 @@ pub fn History.erase(edit self, subjects: [Event.Subject]) -> Receipt fails Refu
   // A refusal changes nothing.
   claim if fails { identical(self, before) }
 
+  // It's refused only for a bad stand-in or an altered total, and says which.
+  claim if fails refusal { before.justifies(refusal, chosen) }
+
   // No event moves, and one that's about others or under a hold stays as it is.
   claim @entries.size == before.entries.size and identical(@holds, before.holds)
   claim every position, entry in before.entries {
@@ -109,11 +112,13 @@ fn History.plan(self, chosen: Set<Event.Subject>) -> Plan<Event, State> fails Re
 
   claim if succeeds { @is_rebuild(result.replacements, result.rebuilt) }
   claim if succeeds { @keeps_all_totals(result.rebuilt) }
+  claim if fails refusal { @justifies(refusal, chosen) }
 
   (replacements, listed) = @find_replacements(chosen)
   var receipt = listed
   rebuilt = @rebuild(replacements)
-  @check_all_totals(rebuilt)
+  prove identical(with_replacements(@entries, replacements), @erased_log(chosen))
+  @check_all_totals(rebuilt, proof_only(replacements))
   receipt.rebuilt_snapshots = rebuilt.snapshots.map(snapshot => snapshot.position)
   receipt.changed_views = changed_views(@views, rebuilt.views)
   if receipt.held_events.first() is some(held) {
@@ -127,6 +132,7 @@ fn History.plan(self, chosen: Set<Event.Subject>) -> Plan<Event, State> fails Re
 fn History.find_replacements(self, chosen: Set<Event.Subject>) -> (Map<Size, Entry<Event>>, Receipt)
     fails Refusal {
   claim if succeeds { @is_erasure(chosen, result.0, result.1, @entries.size) }
+  claim if fails refusal { @justifies(refusal, chosen) }
 
   var replacements = Map<Size, Entry<Event>>(), receipt = Receipt {}
   for position, entry in @entries {
@@ -183,8 +189,17 @@ fn History.rebuild(self, replacements: Map<Size, Entry<Event>>) -> Rebuilt<State
   Rebuilt { views: cursor.views, snapshots }
 }
 
-fn History.check_all_totals(self, rebuilt: Rebuilt<State>) fails Refusal {
+fn History.check_all_totals(
+  self,
+  rebuilt: Rebuilt<State>,
+  replacements: ProofOnly<Map<Size, Entry<Event>>>,
+) fails Refusal {
+  spec log = with_replacements(@entries, replacements)
+  proved require @is_rebuild(replacements, rebuilt)
   claim succeeds == @keeps_all_totals(rebuilt)
+  claim if fails refusal {
+    refusal is :alters_totals(named) and @names_altered_totals(named, log)
+  }
 
   kept = @snapshots.size - rebuilt.snapshots.size
   for index, snapshot in rebuilt.snapshots {
@@ -192,8 +207,23 @@ fn History.check_all_totals(self, rebuilt: Rebuilt<State>) fails Refusal {
       keeps_totals<Event, State>(@snapshots[kept + done].views, rebuilt.snapshots[done].views)
     }
 
+    // No total is altered before the place that's compared next.
+    invariant every altered: AlteredTotal {
+      if @would_alter(altered, log) {
+        altered.position >= (@snapshots.get(kept + index)?.position else @entries.size)
+      }
+    }
+
+    proof differences_are_alterations(
+      self,
+      log,
+      @snapshots[kept + index].views,
+      snapshot.views,
+      snapshot.position,
+    )
     check_totals<Event, State>(@snapshots[kept + index].views, snapshot.views, snapshot.position)
   }
 
+  proof differences_are_alterations(self, log, @views, rebuilt.views, @entries.size)
   check_totals<Event, State>(@views, rebuilt.views, @entries.size)
 }

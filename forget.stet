@@ -6,7 +6,8 @@ pub module
 import bytes { Bytes }
 import json { Json }
 
-part events, views, snapshots, totals, holds, erasure, receipts, saving, proofs/terms
+part events, views, snapshots, totals, holds, erasure, receipts, refusals, saving
+part proofs/terms, proofs/lemmas
 
 // A log of events, with the views that are derived from it. Positions count from 0, and an event
 // keeps its position for good.
