@@ -28,6 +28,17 @@ pub type History<Event: Erasable, State: View<Event>> {
   claim every later in 0..@snapshots.size {
     every earlier in 0..later { @snapshots[earlier].position < @snapshots[later].position }
   }
+  // No call moves an event, changes one that's held, or adds a subject to one.
+  claim every pub method {
+    @entries.size >= old @entries.size and every position, was in old @entries {
+      (if (old self).is_held(position) { identical(@entries[position], was) })
+        and every subject in @entries[position].subjects() { was.subjects().has(subject) }
+    }
+  }
+  claim every pub method except [append, erase] { identical(@entries, old @entries) }
+  claim every pub method except [hold_subject, hold_events, release_hold] {
+    identical(@holds, old @holds)
+  }
 
 // Takes each view by its name, as it is before any event. An erasure can't remove what's already in
 // one.

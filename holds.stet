@@ -9,11 +9,28 @@ pub data Holds<Subject: Key> { on_subjects: Map<Subject, List<Text>>, on_ranges:
 // Holds the events from `start` up to `end`, which is left out.
 pub data RangeHold { name: Text, start: Size, end: Size } where start < end
 
+// Whether a hold with this name is on this subject.
+pub spec fn Holds.covers_subject(self, name: Str, subject: Subject) -> Bool {
+  @on_subjects.get(subject) is some(names) and names.has(name)
+}
+
+// Whether a hold with this name is on a range with this position, which may be past the log's end.
+pub spec fn Holds.covers_position(self, name: Str, position: Int) -> Bool {
+  any hold in @on_ranges { hold.name == name and hold.start <= position < hold.end }
+}
+
 // Holds every event that concerns this subject, even against the erasure of someone else in it.
 pub fn History.hold_subject(edit self, name: Str, subject: Event.Subject) {
   claim @holds.on_subjects.get(subject) is some(names) and names.has(name)
   claim every position: Size {
     if (old self).is_held(position) { @is_held(position) }
+  }
+
+  // No other hold is placed or lost.
+  claim identical(@holds.on_ranges, old @holds.on_ranges)
+  claim every hold: Text, who: Event.Subject {
+    @holds.covers_subject(hold, who)
+      == ((old @holds).covers_subject(hold, who) or (hold == name and who == subject))
   }
 
   @holds.on_subjects.get_or_insert(subject, []).push_unique(name)
@@ -26,17 +43,50 @@ pub fn History.hold_events(edit self, name: Str, start: Size, end: Size) {
     @is_held(position) == ((old self).is_held(position) or start <= position < end)
   }
 
+  // No other hold is placed or lost.
+  claim identical(@holds.on_subjects, old @holds.on_subjects)
+  claim every hold: Text, position: Size {
+    @holds.covers_position(hold, position)
+      == ((old @holds).covers_position(hold, position)
+        or (hold == name and start <= position < end))
+  }
+
   @holds.on_ranges.push(RangeHold { name, start, end })
 }
 
 // Releases every hold with this name, and returns false if there was none. This erases nothing, so
 // an erasure that was held up has to be asked for again.
 pub fn History.release_hold(edit self, name: Str) -> Bool {
+  spec before = old @holds
+
+  claim result
+    == ((any _, names in before.on_subjects { names.has(name) })
+      or any hold in before.on_ranges { hold.name == name })
+
+  // The holds with this name are gone, and all the others stay in force.
+  claim every hold: Text, subject: Event.Subject {
+    @holds.covers_subject(hold, subject) == (hold != name and before.covers_subject(hold, subject))
+  }
+
+  claim every hold: Text, position: Size {
+    @holds.covers_position(hold, position)
+      == (hold != name and before.covers_position(hold, position))
+  }
+
+  // A subject's id is kept only while there's a hold on them.
+  claim every _, names in @holds.on_subjects { names.size > 0 }
+
   was_held = @holds.on_subjects.any((_, names) => names.has(name))
     or @holds.on_ranges.any(hold => hold.name == name)
 
   @holds.on_ranges.retain(hold => hold.name != name)
   for _, edit names in @holds.on_subjects { names.retain(other => other != name) }
+  prove every subject: Event.Subject {
+    @holds.on_subjects.has(subject) == before.on_subjects.has(subject)
+      and if before.on_subjects.get(subject) is some(names) {
+        @holds.on_subjects[subject] == names.filter(other => other != name)
+      }
+  }
 
   // A key that was left behind would outlive its subject's erasure.
   @holds.on_subjects.retain((_, names) => not names.is_empty())
@@ -52,17 +102,38 @@ pub spec fn History.is_held(self, position: Int) -> Bool {
       })
 }
 
+// Whether a hold with this name is on the event at this position, or on one of its subjects.
+pub spec fn History.is_held_by(self, name: Str, position: Int) -> Bool {
+  @holds.covers_position(name, position)
+    or (@entries.get(position) is some(entry)
+      and any subject in entry.subjects() { @holds.covers_subject(name, subject) })
+}
+
 // Returns the names of the holds on an event, sorted and without repeats.
 pub fn History.holds_on(self, position: Size) -> List<Text> {
   require position < @entries.size
   claim (result.size > 0) == @is_held(position)
+  claim every name: Text { result.has(name) == @is_held_by(name, position) }
 
   var names = List<Text>()
-  for subject in @entries[position].subjects() {
+  subjects = @entries[position].subjects()
+  for index, subject in subjects {
+    invariant every name: Text {
+      names.has(name) == any done in subjects[..index] { @holds.covers_subject(name, done) }
+    }
+
     if @holds.on_subjects.get(subject) is some(found) { names.extend(found) }
   }
 
-  for hold in @holds.on_ranges {
+  spec by_subject = names
+  for index, hold in @holds.on_ranges {
+    invariant every name: Text {
+      names.has(name)
+        == (by_subject.has(name) or any done in @holds.on_ranges[..index] {
+          done.name == name and done.start <= position < done.end
+        })
+    }
+
     if hold.start <= position < hold.end { names.push(hold.name) }
   }
 
