@@ -46,7 +46,7 @@ spec fn History.names_altered_totals(self, named: [AlteredTotal], log: [Entry<Ev
 // Whether another log would alter this total by just these figures, at a snapshot or at the end.
 spec fn History.would_alter(self, altered: AlteredTotal, log: [Entry<Event>]) -> Bool {
   end = altered.position
-  (end == @entries.size or any snapshot in @snapshots { snapshot.position == end })
+  (end == @entries.size or @has_snapshot(end))
     and end <= min(@entries.size, log.size)
     and @empty_views.get(altered.view) is some(empty)
     and replayed(empty, @entries[..end]) is some(was)

@@ -24,6 +24,11 @@ SnapshotPastEnd is Shown {
 }
 
 pub fn History.to_saved(self) -> Saved<Event> {
+  claim identical(result.entries, @entries) and identical(result.holds, @holds)
+  claim every position: Size {
+    result.snapshot_positions.has(position) == @has_snapshot(position)
+  }
+
   snapshot_positions = @snapshots.map(snapshot => snapshot.position)
   Saved { entries: @entries, snapshot_positions, holds: @holds }
 }
@@ -33,6 +38,21 @@ pub fn History.restore(
   take empty_views: Map<Text, State>,
   take saved: Saved<Event>,
 ) -> History<Event, State> fails SnapshotPastEnd {
+  spec given = old saved
+
+  claim fails == any position in given.snapshot_positions { position > given.entries.size }
+  claim if succeeds {
+    identical(result.entries, given.entries)
+      and identical(result.holds, given.holds)
+      and identical(result.empty_views, old empty_views)
+  }
+
+  claim if succeeds {
+    every position: Size {
+      result.has_snapshot(position) == given.snapshot_positions.has(position)
+    }
+  }
+
   Saved { entries, snapshot_positions, holds } = take saved
   if snapshot_positions.max() is some(position) and position > entries.size {
     fail SnapshotPastEnd { position, log_size: entries.size }
@@ -41,7 +61,12 @@ pub fn History.restore(
   wanted = Set.of(snapshot_positions)
   var history = History<Event, State>.new(empty_views)
   history.holds = holds
-  for entry in take entries {
+  for index, entry in take entries {
+    invariant identical(history.entries, given.entries[..index])
+    invariant every position: Size {
+      history.has_snapshot(position) == (position < index and wanted.has(position))
+    }
+
     if wanted.has(history.entries.size) { history.take_snapshot() }
     history.push(entry)
   }

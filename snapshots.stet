@@ -5,8 +5,17 @@ part of forget
 // The views after the first `position` events.
 pub data Snapshot<State> { position: Size, views: Map<Text, State> }
 
+pub spec fn History.has_snapshot(self, position: Int) -> Bool {
+  any snapshot in @snapshots { snapshot.position == position }
+}
+
 // Takes a snapshot at the end of the log, unless there already is one, and returns its position.
 pub fn History.take_snapshot(edit self) -> ignorable Size {
+  claim result == @entries.size
+  claim every at: Size {
+    @has_snapshot(at) == (at == result or (old self).has_snapshot(at))
+  }
+
   position = @entries.size
   if @snapshots.last()?.position != position {
     @snapshots.push(Snapshot { position, views: @views })
