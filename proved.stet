@@ -1,6 +1,6 @@
 // Rules that span several calls. Nothing calls these functions, which are only here to be proved.
 
-import ./forget { Erasable, History, SnapshotPastEnd, View }
+import ./forget { Erasable, History, Receipt, Refusal, SnapshotPastEnd, View }
 
 // A history that was saved can always be restored, into any views, and loses no event, hold or
 // snapshot.
@@ -17,4 +17,37 @@ pub fn save_and_restore<Event: Erasable, State: View<Event>>(
   }
 
   History.restore(empty_views, history.to_saved())
+}
+
+// Those whose erasure was complete stay forgotten, whatever comes of a later erasure. This asks
+// the way that a program would, so it covers the searches too.
+pub fn erase_twice<Event: Erasable, State: View<Event>>(
+  edit history: History<Event, State>,
+  earlier: [Event.Subject],
+  later: [Event.Subject],
+) -> Receipt fails Refusal {
+  claim if succeeds and result.is_complete() {
+    every position: Size {
+      not history.events_about(earlier).has(position)
+        and not history.snapshots_about(earlier).has(position)
+    }
+  }
+
+  receipt = history.erase(earlier)
+  _ = history.erase(later) catch _ {}
+  receipt
+}
+
+// An erasure is safe to repeat: it isn't refused the second time, and changes no more events.
+pub fn erase_again<Event: Erasable, State: View<Event>>(
+  edit history: History<Event, State>,
+  subjects: [Event.Subject],
+) -> ProofOnly<Bool> fails Refusal {
+  claim if succeeds { result }
+
+  _ = history.erase(subjects)
+  spec erased = history.entries
+  prove identical(history.erased_log(Set.of(subjects)), erased)
+  _ = history.erase(subjects) catch _ { return proof_only(false) }
+  proof_only(identical(history.entries, erased))
 }

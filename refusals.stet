@@ -15,7 +15,7 @@ pub spec fn History.justifies(self, refusal: Refusal, chosen: Set<Event.Subject>
 }
 
 // Whether there's an event here that's about a chosen subject, and isn't held.
-pub spec fn History.is_to_erase(self, position: Int, chosen: Set<Event.Subject>) -> Bool {
+spec fn History.is_to_erase(self, position: Int, chosen: Set<Event.Subject>) -> Bool {
   @entries.get(position) is some(entry) and entry.involves(chosen) and not @is_held(position)
 }
 
@@ -26,7 +26,7 @@ spec fn History.has_bad_stand_in(self, position: Int, chosen: Set<Event.Subject>
 }
 
 // The log as it would be if the erasure went ahead.
-spec fn History.erased_log(self, chosen: Set<Event.Subject>) -> [Entry<Event>] {
+pub spec fn History.erased_log(self, chosen: Set<Event.Subject>) -> [Entry<Event>] {
   range_list(0, @entries.size).map(position => {
     entry = @entries[position]
     if @is_to_erase(position, chosen) { entry.offered(chosen) else entry } else { entry }
