@@ -74,6 +74,19 @@ pub fn History.erase(edit self, subjects: [Event.Subject]) -> Receipt fails Refu
     }
   }
 
+  // It also lists just the holds, snapshots and views that were involved.
+  claim if succeeds {
+    before.lists_holds(result)
+      and before.lists_held_snapshots(result)
+      and before.lists_rebuilt_snapshots(result)
+  }
+
+  claim if succeeds {
+    every name: Text {
+      result.changed_views.has(name) == (@views.has(name) and before.views[name] != @views[name])
+    }
+  }
+
   Plan { replacements, rebuilt, receipt } = @plan(Set.of(subjects))
   replace_entries(edit @entries, replacements)
   @snapshots.truncate(@snapshots.size - rebuilt.snapshots.size)
@@ -112,6 +125,18 @@ fn History.plan(self, chosen: Set<Event.Subject>) -> Plan<Event, State> fails Re
 
   claim if succeeds { @is_rebuild(result.replacements, result.rebuilt) }
   claim if succeeds { @keeps_all_totals(result.rebuilt) }
+  claim if succeeds {
+    @lists_holds(result.receipt) and @lists_held_snapshots(result.receipt)
+  }
+
+  claim if succeeds { @lists_rebuilt_snapshots(result.receipt) }
+  claim if succeeds {
+    every name: Text {
+      result.receipt.changed_views.has(name)
+        == (@views.has(name) and @views[name] != result.rebuilt.views[name])
+    }
+  }
+
   claim if fails refusal { @justifies(refusal, chosen) }
 
   (replacements, listed) = @find_replacements(chosen)
@@ -125,6 +150,7 @@ fn History.plan(self, chosen: Set<Event.Subject>) -> Plan<Event, State> fails Re
     receipt.held_snapshots = @snapshots_after(held.position)
   }
 
+  proof rebuilt_snapshots_are_listed(self, replacements, rebuilt, receipt)
   Plan { replacements, rebuilt, receipt }
 }
 
@@ -132,11 +158,16 @@ fn History.plan(self, chosen: Set<Event.Subject>) -> Plan<Event, State> fails Re
 fn History.find_replacements(self, chosen: Set<Event.Subject>) -> (Map<Size, Entry<Event>>, Receipt)
     fails Refusal {
   claim if succeeds { @is_erasure(chosen, result.0, result.1, @entries.size) }
+  claim if succeeds {
+    @lists_holds(result.1) and result.1.held_snapshots.is_empty()
+  }
+
   claim if fails refusal { @justifies(refusal, chosen) }
 
   var replacements = Map<Size, Entry<Event>>(), receipt = Receipt {}
   for position, entry in @entries {
     invariant @is_erasure(chosen, replacements, receipt, position)
+    invariant @lists_holds(receipt)
 
     if not entry.concerns_any(chosen) { continue }
     holds = @holds_on(position)
@@ -162,6 +193,7 @@ fn History.find_replacements(self, chosen: Set<Event.Subject>) -> (Map<Size, Ent
 fn History.rebuild(self, replacements: Map<Size, Entry<Event>>) -> Rebuilt<State> {
   proved require every position, _ in replacements { position < @entries.size }
   claim @is_rebuild(replacements, result)
+  claim @rebuilds_just_what_follows(replacements, result)
 
   spec log = with_replacements(@entries, replacements)
   first = replacements.keys().min() else return Rebuilt { views: @views, snapshots: [] }

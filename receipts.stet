@@ -30,6 +30,30 @@ pub spec fn Receipt.lists_as_held(self, position: Int) -> Bool {
   any held in @held_events { held.position == position }
 }
 
+// Whether a receipt's held events are in order, each with the names of just the holds on it.
+pub spec fn History.lists_holds(self, receipt: Receipt) -> Bool {
+  every index, held in receipt.held_events {
+    (every earlier in 0..index { receipt.held_events[earlier].position < held.position })
+      and every name: Text { held.holds.has(name) == @is_held_by(name, held.position) }
+  }
+}
+
+// Whether a receipt lists as rebuilt just the snapshots that come after an erased event.
+pub spec fn History.lists_rebuilt_snapshots(self, receipt: Receipt) -> Bool {
+  every end: Size {
+    follows_erased = any at in 0..end { receipt.blanked.has(at) or receipt.replaced.has(at) }
+    receipt.rebuilt_snapshots.has(end) == (@has_snapshot(end) and follows_erased)
+  }
+}
+
+// Whether a receipt lists as held just the snapshots that come after a held event.
+pub spec fn History.lists_held_snapshots(self, receipt: Receipt) -> Bool {
+  every end: Size {
+    follows_held = any held in receipt.held_events { held.position < end }
+    receipt.held_snapshots.has(end) == (@has_snapshot(end) and follows_held)
+  }
+}
+
 pub type Refusal =
   // These are all that differ at the earliest snapshot where any does, or else at the end of the
   // log.

@@ -46,6 +46,10 @@ pub fn History.snapshots_about(self, subjects: [Event.Subject]) -> List<Size> {
 }
 
 fn History.snapshots_after(self, event_position: Size) -> List<Size> {
+  claim every end: Size {
+    result.has(end) == (@has_snapshot(end) and end > event_position)
+  }
+
   @snapshots.map(snapshot => snapshot.position).filter(position => position > event_position)
 }
 

@@ -1,7 +1,8 @@
-// Ties the comparison of kept and rebuilt views to what replaying the two logs would give.
+// Steps in the proofs about an erasure.
 
 part of forget
 
+// Comparing the kept and the rebuilt views finds just what replaying the two logs would.
 proof fn differences_are_alterations<Event: Erasable, State: View<Event>>(
   history: History<Event, State>,
   log: [Entry<Event>],
@@ -10,13 +11,40 @@ proof fn differences_are_alterations<Event: Erasable, State: View<Event>>(
   position: Size,
 ) {
   require position <= history.entries.size and log.size == history.entries.size
-  require position == history.entries.size
-    or any snapshot in history.snapshots { snapshot.position == position }
+  require position == history.entries.size or history.has_snapshot(position)
   require is_replay(before, history.empty_views, history.entries[..position])
   require is_replay(after, history.empty_views, log[..position])
   claim every altered: AlteredTotal {
     if altered.position == position {
       history.would_alter(altered, log) == is_difference<Event, State>(altered, before, after)
     }
+  }
+}
+
+// The rebuilt snapshots have the positions of the old ones that come after a replacement.
+proof fn rebuilt_snapshots_are_listed<Event: Erasable, State: View<Event>>(
+  history: History<Event, State>,
+  replacements: Map<Size, Entry<Event>>,
+  rebuilt: Rebuilt<State>,
+  receipt: Receipt,
+) {
+  require history.is_rebuild(replacements, rebuilt)
+  require history.rebuilds_just_what_follows(replacements, rebuilt)
+  require receipt.rebuilt_snapshots == rebuilt.snapshots.map(snapshot => snapshot.position)
+  require every at: Size {
+    replacements.has(at) == (receipt.blanked.has(at) or receipt.replaced.has(at))
+  }
+
+  claim history.lists_rebuilt_snapshots(receipt)
+
+  listed = receipt.rebuilt_snapshots
+  kept = history.snapshots.size - listed.size
+  prove every index in kept..history.snapshots.size {
+    listed[index - kept] == history.snapshots[index].position
+  }
+
+  prove every index, end in listed { end == history.snapshots[kept + index].position }
+  prove every end: Size {
+    listed.has(end) == (history.has_snapshot(end) and any at, _ in replacements { at < end })
   }
 }

@@ -49,6 +49,18 @@ spec fn History.is_rebuild(
   }
 }
 
+// Whether the snapshots that were rebuilt are just those that come after a replacement.
+spec fn History.rebuilds_just_what_follows(
+  self,
+  replacements: Map<Size, Entry<Event>>,
+  rebuilt: Rebuilt<State>,
+) -> Bool {
+  every index, snapshot in @snapshots {
+    (index >= @snapshots.size - rebuilt.snapshots.size)
+      == any position, _ in replacements { position < snapshot.position }
+  }
+}
+
 // Whether these replacements, and this receipt's lists of events, are right for the first `end`
 // entries.
 spec fn History.is_erasure(
