@@ -39,10 +39,14 @@ pub type History<Event: Erasable, State: View<Event>> {
   claim every pub method except [hold_subject, hold_events, release_hold] {
     identical(@holds, old @holds)
   }
+  // Whatever got into the empty views would be in every replay, where no erasure could reach it.
+  claim every method { identical(@empty_views, old @empty_views) }
 
 // Takes each view by its name, as it is before any event. An erasure can't remove what's already in
 // one.
 pub fn History.new(take empty_views: Map<Text, State>) -> History<Event, State> {
+  claim result.entries.is_empty() and identical(result.empty_views, old empty_views)
+
   holds = Holds<Event.Subject> { on_subjects: Map(), on_ranges: [] }
   History { entries: [], views: empty_views, snapshots: [], holds, empty_views }
 }

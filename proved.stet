@@ -51,3 +51,17 @@ pub fn erase_again<Event: Erasable, State: View<Event>>(
   _ = history.erase(subjects) catch _ { return proof_only(false) }
   proof_only(identical(history.entries, erased))
 }
+
+// A preview gives the receipt or the refusal that the erasure then does.
+pub fn preview_and_erase<Event: Erasable, State: View<Event>>(
+  edit history: History<Event, State>,
+  subjects: [Event.Subject],
+) -> Bool {
+  claim result
+
+  foreseen: Outcome = :done(history.preview(subjects)) catch refusal { :refused(refusal) }
+  outcome: Outcome = :done(history.erase(subjects)) catch refusal { :refused(refusal) }
+  foreseen == outcome
+}
+
+type Outcome = done(Receipt) | refused(Refusal)
