@@ -99,6 +99,7 @@ fn replace_entries<Event: Erasable>(
   edit entries: List<Entry<Event>>,
   replacements: Map<Size, Entry<Event>>,
 ) {
+  proved require every position, _ in replacements { position < entries.size }
   claim identical(entries, with_replacements(old entries, replacements))
 
   for position, entry in replacements {

@@ -1,5 +1,12 @@
 // Rules that span several calls. Nothing calls these functions, which are only here to be proved.
 
+pub module
+
+// In a `pub module`, this covers forget too, so each of its indexes and sums has to be proved safe.
+// It can't go in forget.stet: an importer's release would reject the guards whose proofs use
+// claims.
+must only panic explicitly
+
 import ./forget { Erasable, History, Receipt, Refusal, SnapshotPastEnd, View }
 
 // A history that was saved can always be restored, into any views, and loses no event, hold or

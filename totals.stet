@@ -27,6 +27,7 @@ fn check_totals<Event, State: View<Event>>(
   after: Map<Text, State>,
   position: Size,
 ) fails Refusal {
+  proved require every view, _ in before { after.has(view) }
   claim succeeds == keeps_totals<Event, State>(before, after)
   claim if fails refusal {
     refusal is :alters_totals(named)

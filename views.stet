@@ -20,6 +20,8 @@ fn advance<Event: Erasable, State: View<Event>>(edit views: Map<Text, State>, en
 
 // The names of the views that differ between two versions.
 fn changed_views<State: Equal>(before: Map<Text, State>, after: Map<Text, State>) -> List<Text> {
+  proved require every name, _ in before { after.has(name) }
+
   before.keys().filter(name => before[name] != after[name])
 }
 

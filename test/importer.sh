@@ -1,0 +1,17 @@
+#!/bin/sh
+# Adds the package to a new project, and releases and runs README.md's example there. A package can
+# pass its own proofs and still be rejected in an importer's release.
+set -eu
+package=$PWD
+folder=$(mktemp -d)
+trap 'rm -rf "$folder"' EXIT
+
+stet new "$folder/shop" tool empty
+cd "$folder/shop"
+stet add "$package" acme/forget
+awk '/^```/ { is_code = ($0 == "```stet"); next } is_code' "$package/README.md" > src/main.stet
+stet accept
+stet release
+
+test "$(out/main)" = "blanked [0], replaced [1]
+[] 1200"
