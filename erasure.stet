@@ -53,6 +53,10 @@ pub fn History.erase(edit self, subjects: [Event.Subject]) -> Receipt fails Refu
     }
   }
 
+  claim if succeeds {
+    result.is_complete() or any entry in @entries { entry.involves(chosen) }
+  }
+
   // No protected total changes, at the end of the log or in any snapshot, and no snapshot is lost.
   claim keeps_totals<Event, State>(before.views, @views)
   claim @snapshots.size == before.snapshots.size

@@ -35,6 +35,12 @@ pub fn Entry.event(self) -> read Event? {
 
 // The subjects that this entry is marked as involving.
 pub fn Entry.subjects(self) -> List<Event.Subject> {
+  claim if @event() is some(event) {
+    identical(result, event.subjects())
+  } else {
+    result.is_empty()
+  }
+
   if @event() is some(event) { event.subjects() } else { [] }
 }
 

@@ -39,6 +39,9 @@ pub type History<Event: Erasable, State: View<Event>> {
   claim every pub method except [hold_subject, hold_events, release_hold] {
     identical(@holds, old @holds)
   }
+  claim every pub method except [take_snapshot, drop_snapshot, erase] {
+    identical(@snapshots, old @snapshots)
+  }
   // Whatever got into the empty views would be in every replay, where no erasure could reach it.
   claim every method { identical(@empty_views, old @empty_views) }
 

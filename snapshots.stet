@@ -26,6 +26,11 @@ pub fn History.take_snapshot(edit self) -> ignorable Size {
 
 // Returns false if there's no snapshot at this position.
 pub fn History.drop_snapshot(edit self, position: Int) -> ignorable Bool {
+  claim result == (old self).has_snapshot(position)
+  claim every at: Size {
+    @has_snapshot(at) == (at != position and (old self).has_snapshot(at))
+  }
+
   index = @snapshots.find_where(snapshot => snapshot.position == position) else return false
   _ = @snapshots.remove(index)
   true
