@@ -240,11 +240,12 @@ fn History.check_all_totals(
 
   kept = @snapshots.size - rebuilt.snapshots.size
   for index, snapshot in rebuilt.snapshots {
+    // Each snapshot so far has kept its totals.
     invariant every done in 0..index {
       keeps_totals<Event, State>(@snapshots[kept + done].views, rebuilt.snapshots[done].views)
     }
 
-    // No total is altered before the place that's compared next.
+    // So by the log, no total is altered before the place that's compared next.
     invariant every altered: AlteredTotal {
       if @would_alter(altered, log) {
         altered.position >= (@snapshots.get(kept + index)?.position else @entries.size)

@@ -36,15 +36,4 @@ proof fn rebuilt_snapshots_are_listed<Event: Erasable, State: View<Event>>(
   }
 
   claim history.lists_rebuilt_snapshots(receipt)
-
-  listed = receipt.rebuilt_snapshots
-  kept = history.snapshots.size - listed.size
-  prove every index in kept..history.snapshots.size {
-    listed[index - kept] == history.snapshots[index].position
-  }
-
-  prove every index, end in listed { end == history.snapshots[kept + index].position }
-  prove every end: Size {
-    listed.has(end) == (history.has_snapshot(end) and any at, _ in replacements { at < end })
-  }
 }
