@@ -4,6 +4,7 @@
 - **Does a hold stop the whole erasure?** The receipt lists both what was erased and what is held, so we erase all that isn't held. The erasure counts as *completed* only if nothing was held.
 - **When is a protected total compared?** At the end of the log, and also at each snapshot that's rebuilt. Otherwise blanking a sale and its later refund would quietly change last year's closing figures.
 - **When is a snapshot "marked as involving" a subject?** Whenever an event before it concerns that subject, whether or not a view kept anything from that event.
+- **Should a hold on an empty range panic?** It does, as a caller's mistake, since holding nothing in silence could leave evidence unprotected. But "hold the whole log" then panics on an empty log.
 
 ## Rules that must always hold
 1. Once my erasure is completed, no event or snapshot involves me.
@@ -13,10 +14,14 @@
 5. An event that's under a hold is never changed.
 6. Views and snapshots hold only what the retained events give, so nothing that was erased lingers in them.
 7. The receipt tells the truth: it lists all that was erased and all that was held, and nothing else.
+8. My erasure is refused only for a bad stand-in or an altered total. Otherwise each of my events that isn't held becomes just what the program gave for it.
+9. Erasing someone else never brings me back.
+10. A hold stays in force until it's released by its name, even across saving and restoring.
 
 ## Other rules
 - A protected total that a view leaves out counts as 0, so one may appear or vanish only if it's 0.
-- A refusal names all the totals that differ at the earliest place where any does.
+- A refusal names all the totals, of every view, that differ at the earliest place where any does.
+- When several of an event's subjects are erased together, it's asked about them in the order that it lists them.
 - A hold on a subject covers every event about them, even when it's someone else in that event who asks to be erased.
 - Holds cover events that are appended later. They don't cover snapshots, which are rebuilt with the held events left in, and can be dropped.
 - A hold on a subject who has no events doesn't stop their erasure from being complete, and keeps their id until it's released.

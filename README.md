@@ -90,15 +90,47 @@ A **refusal** is `:alters_totals`, which names each total with its value before 
 
 An erasure reads the whole log once, and replays it from the last snapshot before the first erased event. In test/large.stet, with a million events, 20 snapshots and 10,000 holds, erasing 50,000 subjects takes about a tenth of a second.
 
+## Calls that can stop your program
+Three calls panic on a bad argument, so check one that comes from outside.
+
+| Call | Panics unless |
+|-|-|
+| `hold_events(name, start, end)` | `start < end`. So `hold_events("audit", 0, history.entries.size)` panics on an empty log. |
+| `holds_on(position)` | `position < history.entries.size` |
+| `views_at(position)` | `position <= history.entries.size` |
+
+Those numbers are `Size`s, so a negative one panics too, as does building a `RangeHold` that's empty or backward.
+
+A panic in your own `subjects`, `without`, `apply` or `protected_totals`, such as a total that overflows, stops the call that ran it. So does running out of memory. The package's own indexes, lookups and sums are proved never to panic.
+
 ## What's proved
-These hold for any types of events and views, for calls that return.
-- After a complete erasure, no event or snapshot involves a chosen subject. After any other that succeeds, the only events that do are held ones.
+These hold for any types of events and views, for calls that return. "Involves" always goes by what your `subjects` says.
+
+**Erasing**
+- After a complete erasure, no event or snapshot involves a chosen subject. A receipt is incomplete only if some event still does, and those are all held.
+- Each erased event becomes just the stand-in or the blank that your `without` gave. A stand-in is asked only about chosen subjects whom it still names.
+- No call adds a subject to an event that's in the log, so an erasure never brings back someone who was erased earlier.
 - An erasure moves no event or snapshot, and changes no event that's held or isn't about a chosen subject.
 - An erasure leaves every protected total as it was, at the end of the log and in each snapshot.
-- A refused erasure changes nothing.
-- Every view and snapshot is always just what replaying the retained events gives.
-- The receipt lists exactly the events that were blanked, replaced and held.
+- The receipt lists exactly the events that were blanked, replaced and held, the holds on each, the snapshots that come after an erased or a held event, and the views that changed.
+- A preview gives the receipt or the refusal that the erasure would. An erasure that succeeded can be repeated at once, and then changes no event.
 
-Totals and stand-ins come from your code, so they're checked on every erasure. What's proved of them is that a bad one never gets past the check.
+**Refusing**
+- An erasure is refused only if a stand-in is bad or a protected total would be altered, and then it changes nothing.
+- The refusal names the first bad stand-in. If there's none, it names exactly the totals, of all the views, that differ at the earliest place where any does, with their values before and after.
 
-These are only tested, mostly against a plain model: that an erasure is refused only when it has to be, and with the right names and figures; that it uses the stand-in that you gave; the receipt's lists of snapshots, views and hold names; releasing holds; previews; and saving and restoring. That a stand-in names nobody new is checked on every erasure, and tested by example.
+Totals and stand-ins come from your code, so they're checked on every erasure. What's proved of them is that the check stops every bad one, and no good one.
+
+**Holds, views and saving**
+- Placing a hold, or releasing a name, leaves all the other holds in force. No other call changes the holds, and none changes a held event.
+- Every view and snapshot is always just what replaying the retained events into your empty views gives.
+- `restore` accepts whatever `to_saved` returns, and gives back the same events, holds and snapshot positions. It refuses only a snapshot that's past the end of the log.
+
+The claims are beside the code. Those that span several calls are in proved.stet, which isn't meant to be imported.
+
+## What's only tested
+- Writing a saved history or a receipt as JSON, or a saved history as bytes, and reading it back. The proof of saving stops at the plain data.
+- That the lists in a receipt, in a refusal and from `holds_on` have no repeats, and the order of most of them.
+- The wording of a refusal, and the figures in a `SnapshotPastEnd`.
+
+The tests also compare the package with a plain model over generated steps, erase from a million events, and release the example above in a project of its own.
