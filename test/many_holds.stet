@@ -36,16 +36,45 @@ fn time_erasure(label: Str, take history: History<Visit, Unused>, held_count: In
   took
 }
 
-fn main() {
+// The ways to have many holds, with no more than one name on any event.
+type Layout = scattered | backward | renewed | repeated | still_to_come | on_other_subjects
+
+// Returns the number of events that are then held.
+fn place_holds(edit history: History<Visit, Unused>, layout: Layout) -> Int {
+  gap = event_count / hold_count
+  for index in 0..hold_count {
+    name = "case {index}"
+    at = index * gap
+    match layout {
+      :scattered => history.hold_events(name, at, at + 1)
+      :backward => history.hold_events(name, event_count - at - 1, event_count - at)
+      :renewed => history.hold_events("audit", 0, at + gap)
+      :repeated => history.hold_events("audit", 0, event_count)
+      :still_to_come => history.hold_events(name, event_count, Size.largest())
+      :on_other_subjects => history.hold_subject(name, index + 1)
+    }
+  }
+
+  match layout {
+    :scattered | :backward => hold_count
+    :renewed | :repeated => event_count
+    :still_to_come | :on_other_subjects => 0
+  }
+}
+
+fn main() -> u8 {
   // This leaves room for a busy machine. Reading every hold for each event takes far longer.
   limit = time_erasure("no holds", full_history(), held_count: 0) * 20 + 1s
 
-  var history = full_history()
-  for index in 0..hold_count {
-    history.hold_events("case {index}", index * 4, index * 4 + 1)
+  var status: u8 = 0
+  for layout in Layout.all {
+    var history = full_history()
+    held_count = place_holds(edit history, layout)
+    if time_erasure(layout.name, history, held_count) > limit {
+      Console.print("  that's over the limit of {limit.ms()} ms")
+      status = 1
+    }
   }
 
-  if time_erasure("scattered", history, hold_count) > limit {
-    panic("the holds slowed the erasure")
-  }
+  status
 }
