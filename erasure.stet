@@ -170,12 +170,18 @@ fn History.find_replacements(self, chosen: Set<Event.Subject>) -> (Map<Size, Ent
   claim if fails refusal { @justifies(refusal, chosen) }
 
   var replacements = Map<Size, Entry<Event>>(), receipt = Receipt {}
+  var ranges = RangeSweep(@holds.on_ranges)
   for position, entry in @entries {
     invariant @is_erasure(chosen, replacements, receipt, position)
     invariant @lists_holds(receipt)
+    invariant every name: Text, later: Size {
+      if later >= position {
+        ranges.covers(name, later) == @holds.covers_position(name, later)
+      }
+    }
 
     if not entry.concerns_any(chosen) { continue }
-    holds = @holds_on(position)
+    holds = @with_subject_holds(position, ranges.advance_to(position))
     if not holds.is_empty() {
       receipt.held_events.push(HeldEvent { position, holds })
       continue

@@ -6,7 +6,7 @@ pub module
 import bytes { Bytes }
 import json { Json }
 
-part events, views, snapshots, totals, holds, erasure, receipts, refusals, saving
+part events, views, snapshots, totals, holds, sweep, erasure, receipts, refusals, saving
 part proofs/terms, proofs/lemmas
 
 // A log of events, with the views that are derived from it. Positions count from 0, and an event

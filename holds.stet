@@ -115,28 +115,40 @@ pub fn History.holds_on(self, position: Size) -> List<Text> {
   claim (result.size > 0) == @is_held(position)
   claim every name: Text { result.has(name) == @is_held_by(name, position) }
 
-  var names = List<Text>()
+  ranges = @holds.on_ranges.filter(hold => hold.start <= position < hold.end)
+  @with_subject_holds(position, ranges.map(hold => hold.name))
+}
+
+// Given the names of the range holds on an event, returns those of all its holds.
+fn History.with_subject_holds(self, position: Size, take names: List<Text>) -> List<Text> {
+  spec by_range = old names
+  proved require position < @entries.size
+  proved require every name: Text { names.has(name) == @holds.covers_position(name, position) }
+  claim (result.size > 0) == @is_held(position)
+  claim every name: Text { result.has(name) == @is_held_by(name, position) }
+
   subjects = @entries[position].subjects()
   for index, subject in subjects {
     invariant every name: Text {
-      names.has(name) == any done in subjects[..index] { @holds.covers_subject(name, done) }
+      names.has(name)
+        == (by_range.has(name)
+          or any done in subjects[..index] { @holds.covers_subject(name, done) })
     }
 
     if @holds.on_subjects.get(subject) is some(found) { names.extend(found) }
   }
 
-  spec by_subject = names
-  for index, hold in @holds.on_ranges {
-    invariant every name: Text {
-      names.has(name)
-        == (by_subject.has(name) or any done in @holds.on_ranges[..index] {
-          done.name == name and done.start <= position < done.end
-        })
-    }
-
-    if hold.start <= position < hold.end { names.push(hold.name) }
+  // Each hold on the event has left its name in the list.
+  prove every hold in @holds.on_ranges {
+    if hold.start <= position < hold.end { names.has(hold.name) }
   }
 
+  prove every subject in subjects {
+    if @holds.on_subjects.get(subject) is some(found) and found.size > 0 { names.has(found[0]) }
+  }
+
+  prove if names.size > 0 { @is_held_by(names[0], position) }
+  prove (names.size > 0) == @is_held(position)
   names.sort()
   names.dedup()
   names

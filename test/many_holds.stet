@@ -36,8 +36,15 @@ fn time_erasure(label: Str, take history: History<Visit, Unused>, held_count: In
   took
 }
 
-// The ways to have many holds, with no more than one name on any event.
-type Layout = scattered | backward | renewed | repeated | still_to_come | on_other_subjects
+// The ways to have many holds, and a receipt that's no longer than the log.
+type Layout =
+  | scattered
+  | backward
+  | renewed
+  | repeated
+  | crowded_then_scattered
+  | still_to_come
+  | on_other_subjects
 
 // Returns the number of events that are then held.
 fn place_holds(edit history: History<Visit, Unused>, layout: Layout) -> Int {
@@ -50,13 +57,17 @@ fn place_holds(edit history: History<Visit, Unused>, layout: Layout) -> Int {
       :backward => history.hold_events(name, event_count - at - 1, event_count - at)
       :renewed => history.hold_events("audit", 0, at + gap)
       :repeated => history.hold_events("audit", 0, event_count)
+      :crowded_then_scattered => {
+        history.hold_events(name, 0, 1)
+        history.hold_events(name, at, at + 1)
+      }
       :still_to_come => history.hold_events(name, event_count, Size.largest())
       :on_other_subjects => history.hold_subject(name, index + 1)
     }
   }
 
   match layout {
-    :scattered | :backward => hold_count
+    :scattered | :backward | :crowded_then_scattered => hold_count
     :renewed | :repeated => event_count
     :still_to_come | :on_other_subjects => 0
   }

@@ -64,3 +64,28 @@ test "releasing a hold leaves the others on the same subject and the same events
   expect history.release_hold("audit")
   expect history.holds_on(each(0, 1)) == ["", "audit 2"]
 }
+
+type Case = audit | lawsuit
+type Position = Int where 0 <= it <= 7
+data Span { case: Case, start: Position, extra: Position }
+
+test "a receipt names the holds on each event, however their ranges overlap" (
+  spans: List<Span>,
+  is_by_ann: [Bool; 12],
+) {
+  var history = history_of([]), expected = List<HeldEvent>()
+  for span in spans {
+    history.hold_events(span.case.name, span.start, span.start + span.extra + 1)
+  }
+
+  for position, is_ann in is_by_ann {
+    history.append(:paid(if is_ann { :ann } else { :bob }, 1))
+    covering = spans.filter(span => span.start <= position <= span.start + span.extra)
+    cases = Case.all.filter(case => covering.any(span => span.case == case))
+    if is_ann and not cases.is_empty() {
+      expected.push(HeldEvent { position, holds: cases.map(case => Text(case.name)) })
+    }
+  }
+
+  expect history.erase([:ann]).held_events == expected
+}
