@@ -89,3 +89,10 @@ test "a receipt names the holds on each event, however their ranges overlap" (
 
   expect history.erase([:ann]).held_events == expected
 }
+
+test "holding the whole of an empty log holds nothing" {
+  var history = history_of([])
+  history.hold_events("audit", 0, history.entries.size)
+  history.append(:paid(:ann, 500))
+  expect history.erase([:ann]).is_complete()
+}
