@@ -72,3 +72,19 @@ pub fn preview_and_erase<Event: Erasable, State: View<Event>>(
 }
 
 type Outcome = done(Receipt) | refused(Refusal)
+
+// Whatever arrives between two readings of the log's size can be held, however much or little that
+// is. This file's `must` line rules out a panic.
+pub fn append_and_hold<Event: Erasable, State: View<Event>>(
+  edit history: History<Event, State>,
+  events: [Event],
+  name: Str,
+) {
+  claim every position in old history.entries.size..history.entries.size {
+    history.is_held_by(name, position)
+  }
+
+  start = history.entries.size
+  for event in events { history.append(event) }
+  history.hold_events(name, start, history.entries.size)
+}
