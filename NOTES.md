@@ -4,7 +4,6 @@
 - **Does a hold stop the whole erasure?** The receipt lists both what was erased and what is held, so we erase all that isn't held. The erasure counts as *completed* only if nothing was held.
 - **When is a protected total compared?** At the end of the log, and also at each snapshot that's rebuilt. Otherwise blanking a sale and its later refund would quietly change last year's closing figures.
 - **When is a snapshot "marked as involving" a subject?** Whenever an event before it concerns that subject, whether or not a view kept anything from that event.
-- **Should a hold on an empty range panic?** It does, as a caller's mistake, since holding nothing in silence could leave evidence unprotected. But "hold the whole log" then panics on an empty log.
 
 ## Rules that must always hold
 1. Once my erasure is completed, no event or snapshot involves me.
@@ -25,6 +24,7 @@
 - A hold on a subject covers every event about them, even when it's someone else in that event who asks to be erased.
 - Holds cover events that are appended later. They don't cover snapshots, which are rebuilt with the held events left in, and can be dropped.
 - A hold on a subject who has no events doesn't stop their erasure from being complete, and keeps their id until it's released.
+- A hold on an empty range isn't kept, so releasing its name returns false unless another hold has that name.
 - Blanking an event takes it from all of its subjects. To keep it for the others, give a stand-in.
 - Erasing a subject who has no events succeeds with an empty receipt, so an erasure is safe to repeat.
 - Only the positions of snapshots are saved. Restoring replays the whole log, and refuses a position that's past its end.

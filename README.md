@@ -71,7 +71,7 @@ demo/main.stet is a longer program, with two kinds of view, a hold and a refusal
 | `erase(subjects)` | Erases them from every event that isn't held, rebuilds the views and snapshots, and returns a receipt. |
 | `preview(subjects)` | Gives the same receipt or refusal, and erases nothing. |
 | `events_about(subjects)`, `snapshots_about(subjects)` | Return the positions of what involves them. A snapshot does if an event before it does. |
-| `hold_subject(name, subject)`, `hold_events(name, start, end)` | Keep a subject's events, or those from `start` up to but not including `end`, from being erased. |
+| `hold_subject(name, subject)`, `hold_events(name, start, end)` | Keep a subject's events, or those from `start` up to but not including `end`, from being erased. An empty range places no hold. For one with no end, give `Size.largest()`. |
 | `release_hold(name)`, `holds_on(position)` | Release the holds with a name, and list those on an event. |
 | `take_snapshot()`, `drop_snapshot(position)` | Keep the views as they are now, and let them go. |
 | `views_at(position)` | Returns the views after that many events. |
@@ -95,11 +95,11 @@ Three calls panic on a bad argument, so check one that comes from outside.
 
 | Call | Panics unless |
 |-|-|
-| `hold_events(name, start, end)` | `start < end`. So `hold_events("audit", 0, history.entries.size)` panics on an empty log. |
+| `hold_events(name, start, end)` | `start <= end` |
 | `holds_on(position)` | `position < history.entries.size` |
 | `views_at(position)` | `position <= history.entries.size` |
 
-Those numbers are `Size`s, so a negative one panics too, as does building a `RangeHold` that's empty or backward.
+Those numbers are `Size`s, so one that's negative or over `Size.largest()`, such as `Int.max_value()`, panics too. So does building a `RangeHold` that's empty or backward.
 
 A panic in your own `subjects`, `without`, `apply` or `protected_totals`, such as a total that overflows, stops the call that ran it. So does running out of memory. The package's own indexes, lookups and sums are proved never to panic.
 
@@ -122,6 +122,7 @@ These hold for any types of events and views, for calls that return. "Involves" 
 Totals and stand-ins come from your code, so they're checked on every erasure. What's proved of them is that the check stops every bad one, and no good one.
 
 **Holds, views and saving**
+- Any stretch of the log can be held, even an empty one.
 - Placing a hold, or releasing a name, leaves all the other holds in force. No other call changes the holds, and none changes a held event.
 - Every view and snapshot is always just what replaying the retained events into your empty views gives.
 - `restore` accepts whatever `to_saved` returns, and gives back the same events, holds and snapshot positions. It refuses only a snapshot that's past the end of the log.

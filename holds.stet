@@ -36,9 +36,9 @@ pub fn History.hold_subject(edit self, name: Str, subject: Event.Subject) {
   @holds.on_subjects.get_or_insert(subject, []).push_unique(name)
 }
 
-// Holds the events from `start` up to `end`, which is left out.
+// Holds the events from `start` up to `end`, which is left out. An empty range places no hold.
 pub fn History.hold_events(edit self, name: Str, start: Size, end: Size) {
-  require start < end
+  require start <= end
   claim every position: Size {
     @is_held(position) == ((old self).is_held(position) or start <= position < end)
   }
@@ -51,7 +51,7 @@ pub fn History.hold_events(edit self, name: Str, start: Size, end: Size) {
         or (hold == name and start <= position < end))
   }
 
-  @holds.on_ranges.push(RangeHold { name, start, end })
+  if start < end { @holds.on_ranges.push(RangeHold { name, start, end }) }
 }
 
 // Releases every hold with this name, and returns false if there was none. This erases nothing, so

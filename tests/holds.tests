@@ -95,4 +95,5 @@ test "holding the whole of an empty log holds nothing" {
   history.hold_events("audit", 0, history.entries.size)
   history.append(:paid(:ann, 500))
   expect history.erase([:ann]).is_complete()
+  expect not history.release_hold("audit")
 }

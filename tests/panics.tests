@@ -9,9 +9,9 @@ fn panics(call: concurrent fn()) -> Bool {
   false
 }
 
-test "a hold on an empty or backward range panics" {
+test "a hold on a backward range panics" {
   end = each(0..=2)
-  expect (end <= 1) == panics(() => {
+  expect (end < 1) == panics(() => {
     var history = history_of([])
     history.hold_events("audit", 1, end)
   })
