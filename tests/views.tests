@@ -1,4 +1,5 @@
-import ./shop { history_of }
+import forget { History, Receipt, View }
+import ./shop { Event, history_of }
 
 test "views follow the log" {
   history = history_of([:joined(:ann, "ann@mail"), :paid(:ann, 500), :paid(:bob, 70)])
@@ -17,4 +18,26 @@ test "a preview leaves the views alone" {
   history = history_of([:joined(:ann, "ann@mail"), :referred(:ann, :bob)])
   expect history.preview([:ann]).changed_views == ["emails", "referrers"]
   expect history.views["emails"] == :emails(["ann@mail"])
+}
+
+// Until there's a tip, the mean is a NaN, so this view isn't equal to itself.
+data Tips { cents: Int = 0, count: Int = 0, mean: F64 = 0.0 / 0.0 }
+
+Tips is View<Event> {
+  fn apply(edit self, event: Event) {
+    :tipped(_, cents) = event else return
+    @cents += cents
+    @count += 1
+    @mean = F64(@cents) / F64(@count)
+  }
+
+  fn protected_totals(self) -> Map<Text, Int> { Map() }
+}
+
+test "an erasure that changes no event lists no view, even one that holds a NaN" {
+  var history = History<Event, Tips>.new(Map.of_pairs([("tips", Tips {})]))
+  history.append(:paid(:ann, 500))
+  history.hold_subject("lawsuit", :ann)
+  expect history.erase([:bob]) == Receipt {}
+  expect history.erase([:ann]).changed_views.is_empty()
 }
