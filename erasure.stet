@@ -91,6 +91,9 @@ pub fn History.erase(edit self, subjects: [Event.Subject]) -> Receipt fails Refu
     }
   }
 
+  // If no event was erased, no view is said to have changed.
+  claim if succeeds and not result.lists_any_erased() { result.changed_views.is_empty() }
+
   Plan { replacements, rebuilt, receipt } = @plan(Set.of(subjects))
   replace_entries(edit @entries, replacements)
   @snapshots.truncate(@snapshots.size - rebuilt.snapshots.size)

@@ -7,7 +7,7 @@ pub module
 // claims.
 must only panic explicitly
 
-import ./forget { Erasable, History, Receipt, Refusal, SnapshotPastEnd, View }
+import ./forget { Erasable, History, Receipt, Redaction, Refusal, SnapshotPastEnd, View }
 
 // A history that was saved can always be restored, into any views, and loses no event, hold or
 // snapshot.
@@ -87,4 +87,29 @@ pub fn append_and_hold<Event: Erasable, State: View<Event>>(
   start = history.entries.size
   for event in events { history.append(event) }
   history.hold_events(name, start, history.entries.size)
+}
+
+// The prover's sample types are always equal to themselves, which a NaN isn't. This call has an
+// erasure's claims proved for events and views that hold floats too.
+pub fn erase_readings(edit history: History<Reading, Latest>, subjects: [Int]) -> Receipt
+    fails Refusal {
+  history.erase(subjects)
+}
+
+pub data Reading { people: List<Int>, value: F64 }
+
+pub Reading is Erasable {
+  Subject = Int
+
+  fn subjects(self) -> List<Int> { @people }
+  fn without(self, subject: Int) -> Redaction<Reading> {
+    :stand_in(Reading { ..self, people: @people.filter(person => person != subject) })
+  }
+}
+
+pub data Latest { value: F64 }
+
+pub Latest is View<Reading> {
+  fn apply(edit self, event: Reading) { @value = event.value }
+  fn protected_totals(self) -> Map<Text, Int> { Map() }
 }

@@ -26,6 +26,8 @@ HeldEvent is Shown {
 // Whether the subjects are gone. If not, erase them again once the holds are released.
 pub fn Receipt.is_complete(self) -> Bool { @held_events.is_empty() }
 
+pub spec fn Receipt.lists_any_erased(self) -> Bool { @blanked.size > 0 or @replaced.size > 0 }
+
 pub spec fn Receipt.lists_as_held(self, position: Int) -> Bool {
   any held in @held_events { held.position == position }
 }
