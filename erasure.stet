@@ -85,7 +85,7 @@ pub fn History.erase(edit self, subjects: [Event.Subject]) -> Receipt fails Refu
       and before.lists_rebuilt_snapshots(result)
   }
 
-  claim if succeeds {
+  claim if succeeds and result.lists_any_erased() {
     every name: Text {
       result.changed_views.has(name) == (@views.has(name) and before.views[name] != @views[name])
     }
@@ -141,7 +141,9 @@ fn History.plan(self, chosen: Set<Event.Subject>) -> Plan<Event, State> fails Re
   claim if succeeds {
     every name: Text {
       result.receipt.changed_views.has(name)
-        == (@views.has(name) and @views[name] != result.rebuilt.views[name])
+        == (result.receipt.lists_any_erased()
+          and @views.has(name)
+          and @views[name] != result.rebuilt.views[name])
     }
   }
 
@@ -153,7 +155,9 @@ fn History.plan(self, chosen: Set<Event.Subject>) -> Plan<Event, State> fails Re
   prove identical(with_replacements(@entries, replacements), @erased_log(chosen))
   @check_all_totals(rebuilt, proof_only(replacements))
   receipt.rebuilt_snapshots = rebuilt.snapshots.map(snapshot => snapshot.position)
-  receipt.changed_views = changed_views(@views, rebuilt.views)
+
+  // A view that holds a NaN differs even from itself, so only compare those that were rebuilt.
+  if not replacements.is_empty() { receipt.changed_views = changed_views(@views, rebuilt.views) }
   if receipt.held_events.first() is some(held) {
     receipt.held_snapshots = @snapshots_after(held.position)
   }
@@ -167,9 +171,12 @@ fn History.find_replacements(self, chosen: Set<Event.Subject>) -> (Map<Size, Ent
     fails Refusal {
   claim if succeeds { @is_erasure(chosen, result.0, result.1, @entries.size) }
   claim if succeeds {
-    @lists_holds(result.1) and result.1.held_snapshots.is_empty()
+    @lists_holds(result.1)
+      and result.1.held_snapshots.is_empty()
+      and result.1.changed_views.is_empty()
   }
 
+  claim if succeeds { result.1.lists_any_erased() == (result.0.size > 0) }
   claim if fails refusal { @justifies(refusal, chosen) }
 
   var replacements = Map<Size, Entry<Event>>(), receipt = Receipt {}
@@ -177,6 +184,7 @@ fn History.find_replacements(self, chosen: Set<Event.Subject>) -> (Map<Size, Ent
   for position, entry in @entries {
     invariant @is_erasure(chosen, replacements, receipt, position)
     invariant @lists_holds(receipt)
+    invariant receipt.lists_any_erased() == (replacements.size > 0)
     invariant every name: Text, later: Size {
       if later >= position {
         ranges.covers(name, later) == @holds.covers_position(name, later)
