@@ -113,6 +113,7 @@ These hold for any types of events and views, for calls that return. "Involves" 
 - An erasure moves no event or snapshot, and changes no event that's held or isn't about a chosen subject.
 - An erasure leaves every protected total as it was, at the end of the log and in each snapshot.
 - The receipt lists exactly the events that were blanked, replaced and held, the holds on each, the snapshots that come after an erased or a held event, and the views that changed.
+- Each list of positions, in a receipt or from a search, is in order and has no repeats.
 - A preview gives the receipt or the refusal that the erasure would. An erasure that succeeded can be repeated at once, and then changes no event.
 
 **Refusing**
@@ -131,7 +132,7 @@ The claims are beside the code. Those that span several calls are in proved.stet
 
 ## What's only tested
 - Writing a saved history or a receipt as JSON, or a saved history as bytes, and reading it back. The proof of saving stops at the plain data.
-- That the lists in a receipt, in a refusal and from `holds_on` have no repeats, and the order of most of them.
+- The order of the lists of holds, views and altered totals, and that they have no repeats.
 - The wording of a refusal, and the figures in a `SnapshotPastEnd`.
 
 The tests also compare the package with a plain model over generated steps, erase from a million events, and release the example above in a project of its own.

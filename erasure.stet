@@ -78,6 +78,9 @@ pub fn History.erase(edit self, subjects: [Event.Subject]) -> Receipt fails Refu
     }
   }
 
+  // No position is listed twice, so a program can count what was erased.
+  claim if succeeds { result.is_in_order() }
+
   // It also lists just the holds, snapshots and views that were involved.
   claim if succeeds {
     before.lists_holds(result)
@@ -138,6 +141,7 @@ fn History.plan(self, chosen: Set<Event.Subject>) -> Plan<Event, State> fails Re
   }
 
   claim if succeeds { @lists_rebuilt_snapshots(result.receipt) }
+  claim if succeeds { result.receipt.is_in_order() }
   claim if succeeds {
     every name: Text {
       result.receipt.changed_views.has(name)
@@ -177,13 +181,14 @@ fn History.find_replacements(self, chosen: Set<Event.Subject>) -> (Map<Size, Ent
   }
 
   claim if succeeds { result.1.lists_any_erased() == (result.0.size > 0) }
+  claim if succeeds { result.1.is_in_order() }
   claim if fails refusal { @justifies(refusal, chosen) }
 
   var replacements = Map<Size, Entry<Event>>(), receipt = Receipt {}
   var ranges = RangeSweep(@holds.on_ranges)
   for position, entry in @entries {
     invariant @is_erasure(chosen, replacements, receipt, position)
-    invariant @lists_holds(receipt)
+    invariant @lists_holds(receipt) and receipt.is_in_order()
     invariant receipt.lists_any_erased() == (replacements.size > 0)
     invariant every name: Text, later: Size {
       if later >= position {

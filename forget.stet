@@ -70,7 +70,7 @@ fn History.push(edit self, take entry: Entry<Event>) {
 
 // Returns the positions of the events that concern any of these subjects, in order.
 pub fn History.events_about(self, subjects: [Event.Subject]) -> List<Size> {
-  claim result.is_sorted()
+  claim is_increasing(result)
   claim every position: Size {
     result.has(position)
       == (@entries.get(position) is some(entry) and entry.involves(Set.of(subjects)))

@@ -32,6 +32,20 @@ pub spec fn Receipt.lists_as_held(self, position: Int) -> Bool {
   any held in @held_events { held.position == position }
 }
 
+// Whether each list of positions is in order, and has none twice.
+pub spec fn Receipt.is_in_order(self) -> Bool {
+  is_increasing(@blanked)
+    and is_increasing(@replaced)
+    and is_increasing(@rebuilt_snapshots)
+    and is_increasing(@held_snapshots)
+}
+
+spec fn is_increasing(positions: [Size]) -> Bool {
+  every later in 0..positions.size {
+    every earlier in 0..later { positions[earlier] < positions[later] }
+  }
+}
+
 // Whether a receipt's held events are in order, each with the names of just the holds on it.
 pub spec fn History.lists_holds(self, receipt: Receipt) -> Bool {
   every index, held in receipt.held_events {

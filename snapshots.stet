@@ -39,6 +39,7 @@ pub fn History.drop_snapshot(edit self, position: Int) -> ignorable Bool {
 // Returns the positions of the snapshots that are marked as involving any of these subjects, which
 // are those taken after an event about one.
 pub fn History.snapshots_about(self, subjects: [Event.Subject]) -> List<Size> {
+  claim is_increasing(result)
   claim every position: Size {
     result.has(position) == any snapshot in @snapshots {
       snapshot.position == position
@@ -51,6 +52,7 @@ pub fn History.snapshots_about(self, subjects: [Event.Subject]) -> List<Size> {
 }
 
 fn History.snapshots_after(self, event_position: Size) -> List<Size> {
+  claim is_increasing(result)
   claim every end: Size {
     result.has(end) == (@has_snapshot(end) and end > event_position)
   }
