@@ -123,6 +123,7 @@ These hold for any types of events and views, for calls that return. "Involves" 
 Totals and stand-ins come from your code, so they're checked on every erasure. What's proved of them is that the check stops every bad one, and no good one.
 
 **Holds, views and saving**
+- A new history has no events, snapshots or holds.
 - Any stretch of the log can be held, even an empty one.
 - Placing a hold, or releasing a name, leaves all the other holds in force. No other call changes the holds, and none changes a held event.
 - Every view and snapshot is always just what replaying the retained events into your empty views gives.

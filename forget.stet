@@ -49,6 +49,8 @@ pub type History<Event: Erasable, State: View<Event>> {
 // one.
 pub fn History.new(take empty_views: Map<Text, State>) -> History<Event, State> {
   claim result.entries.is_empty() and identical(result.empty_views, old empty_views)
+  claim result.snapshots.is_empty()
+  claim result.holds.on_subjects.is_empty() and result.holds.on_ranges.is_empty()
 
   holds = Holds<Event.Subject> { on_subjects: Map(), on_ranges: [] }
   History { entries: [], views: empty_views, snapshots: [], holds, empty_views }
