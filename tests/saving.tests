@@ -30,6 +30,7 @@ test "a receipt can be saved, and doesn't name its subject" {
   history.hold_events("audit", 1, 2)
   receipt = history.erase([:ann])
   expect json.decode<Receipt>(json.encode(receipt)) == receipt
+  expect bytes.try_decode<Receipt>(bytes.encode(receipt)) == receipt
   expect not json.encode(receipt).contains("ann")
 }
 
@@ -66,4 +67,15 @@ test "any log and any holds read back" (entries: List<Entry<Event>>, holds: Hold
   expect restored(saved).to_saved() == saved
   expect json.decode<Saved<Event>>(json.encode(saved)) == saved
   expect bytes.try_decode<Saved<Event>>(bytes.encode(saved)) == saved
+}
+
+// A round trip would still pass if a field or a case were renamed, and left old files unreadable.
+test "a history that an earlier version saved can be restored and erased" {
+  text = `{"entries":["blank",{"stand_in":{"paid":[null,500]}},{"original":{"paid":["bob",70]}},`
+    + `{"original":{"paid":["cat",5]}}],"snapshot_positions":[2],"holds":{`
+    + `"on_subjects":[["bob",["lawsuit"]]],"on_ranges":[{"name":"audit","start":1,"end":3}]}}`
+  var history = restored(json.decode<Saved<Event>>(text))
+  expect history.snapshots[0].views["sales"] == :sales(500)
+  expect history.holds_on(2) == ["audit", "lawsuit"]
+  expect history.erase([:bob, :cat]).replaced == [3]
 }

@@ -24,6 +24,7 @@ test "an erasure that would alter a total names it, and changes nothing" {
 test "a refusal reads as a sentence" {
   expect "{revenue(3, 530, 500)}"
     == "the erasure would alter revenue in sales from 530 to 500 at position 3"
+  expect "{Refusal.bad_stand_in(4)}" == "the stand-in for event 4 isn't anonymous"
 }
 
 test "changes that cancel out are allowed, unless a snapshot falls between them" {
