@@ -85,7 +85,8 @@ A **refusal** is `:alters_totals`, which names each total with its value before 
 
 ## What's left to you
 - The package believes `subjects` and `without`. It can't see a name in a field that they overlook.
-- The history is in memory, and the package does no I/O. After an erasure, overwrite the events, snapshots and views that the receipt lists wherever you've stored them, including backups. Freed memory isn't wiped.
+- The history is in memory, and the package does no I/O. After an erasure, overwrite the events and snapshots that the receipt lists, and every view, wherever you've stored them, including backups. Delete your copies of dropped snapshots too. Freed memory isn't wiped.
+- Don't go by `changed_views` to choose which views to overwrite. It compares them with `==` at the end of the log, so it misses one that held the subject only for a while, or whose Map or Set only changed its order. If any event was erased, it also lists every view that holds a NaN.
 - A forgotten subject isn't remembered, so new events about them are accepted.
 
 An erasure reads the whole log once, and replays it from the last snapshot before the first erased event. In test/large.stet, with a million events, 20 snapshots and 10,000 holds, erasing 50,000 subjects takes about a tenth of a second.

@@ -1,5 +1,5 @@
 import forget { History, Receipt, View }
-import ./shop { Event, history_of }
+import ./shop { Event, Person, history_of }
 
 test "views follow the log" {
   history = history_of([:joined(:ann, "ann@mail"), :paid(:ann, 500), :paid(:bob, 70)])
@@ -40,4 +40,25 @@ test "an erasure that changes no event lists no view, even one that holds a NaN"
   history.hold_subject("lawsuit", :ann)
   expect history.erase([:bob]) == Receipt {}
   expect history.erase([:ann]).changed_views.is_empty()
+}
+
+// The friends who were referred by someone known, in the order that they first were.
+data Friends { people: Set<Person> = Set() }
+
+Friends is View<Event> {
+  fn apply(edit self, event: Event) {
+    if event is :referred(some(_), some(friend)) { @people.add(friend) }
+  }
+
+  fn protected_totals(self) -> Map<Text, Int> { Map() }
+}
+
+test "a view is rebuilt even if `==` can't see the change, though it isn't listed" {
+  var history = History<Event, Friends>.new(Map.of_pairs([("friends", Friends {})]))
+  history.append(:referred(:ann, :cat))
+  history.append(:referred(:cat, :bob))
+  history.append(:referred(:bob, :cat))
+  expect history.views["friends"].people.keys() == [:cat, :bob]
+  expect history.erase([:ann]).changed_views.is_empty()
+  expect history.views["friends"].people.keys() == [:bob, :cat]
 }
