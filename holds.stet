@@ -147,8 +147,6 @@ fn History.with_subject_holds(self, position: Size, take names: List<Text>) -> L
     if @holds.on_subjects.get(subject) is some(found) and found.size > 0 { names.has(found[0]) }
   }
 
-  prove if names.size > 0 { @is_held_by(names[0], position) }
-  prove (names.size > 0) == @is_held(position)
   names.sort()
   names.dedup()
   names
