@@ -4,6 +4,9 @@
 - **Does a hold stop the whole erasure?** The receipt lists both what was erased and what is held, so we erase all that isn't held. The erasure counts as *completed* only if nothing was held.
 - **When is a protected total compared?** At the end of the log, and also at each snapshot that's rebuilt. Otherwise blanking a sale and its later refund would quietly change last year's closing figures.
 - **When is a snapshot "marked as involving" a subject?** Whenever an event before it concerns that subject, whether or not a view kept anything from that event.
+- **Which views are "involved" in an erasure?** The receipt lists those that `==` finds changed at the end of the log. It could list every view whenever an event is erased, which says less, but misses none whose stored copies need overwriting.
+- **Should a stored receipt with missing lists be refused?** They're read as empty, so `{}` is a complete receipt. Requiring them would break programs that write `Receipt {}`, and change a saved type.
+- **Should a receipt list a hold on a subject who has no events?** It lists only held events, so their erasure is complete, though the hold keeps their id until it's released.
 
 ## Rules that must always hold
 1. Once my erasure is completed, no event or snapshot involves me.
@@ -23,7 +26,6 @@
 - When several of an event's subjects are erased together, it's asked about them in the order that it lists them.
 - A hold on a subject covers every event about them, even when it's someone else in that event who asks to be erased.
 - Holds cover events that are appended later. They don't cover snapshots, which are rebuilt with the held events left in, and can be dropped.
-- A hold on a subject who has no events doesn't stop their erasure from being complete, and keeps their id until it's released.
 - A hold on an empty range isn't kept, so releasing its name returns false unless another hold has that name.
 - Blanking an event takes it from all of its subjects. To keep it for the others, give a stand-in.
 - Erasing a subject who has no events succeeds with an empty receipt, so an erasure is safe to repeat.

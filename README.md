@@ -87,9 +87,10 @@ A **refusal** is `:alters_totals`, which names each total with its value before 
 - The package believes `subjects` and `without`. It can't see a name in a field that they overlook.
 - The history is in memory, and the package does no I/O. After an erasure, overwrite the events and snapshots that the receipt lists, and every view, wherever you've stored them, including backups. Delete your copies of dropped snapshots too. Freed memory isn't wiped.
 - Don't go by `changed_views` to choose which views to overwrite. It compares them with `==` at the end of the log, so it misses one that held the subject only for a while, or whose Map or Set only changed its order. If any event was erased, it also lists every view that holds a NaN.
+- When you read a receipt back, a list that's missing counts as empty. So `{}` reads as a complete receipt, and so does an unrelated object unless you use `json.decode_strict`.
 - A forgotten subject isn't remembered, so new events about them are accepted.
 
-An erasure reads the whole log once, and replays it from the last snapshot before the first erased event. In test/large.stet, with a million events, 20 snapshots and 10,000 holds, erasing 50,000 subjects takes about a tenth of a second.
+An erasure reads the whole log once, and replays it from the last snapshot before the first erased event. In test/large.stet, with a million events, 20 snapshots and 10,000 held subjects, erasing 50,000 subjects takes about a tenth of a second. Holds on ranges add little to that. But each call of `release_hold` reads all the holds, and `holds_on` all the ranges. And an event makes a new stand-in for each of its chosen subjects, so erasing thousands from one event takes quadratic time.
 
 ## Calls that can stop your program
 Three calls panic on a bad argument, so check one that comes from outside.
@@ -105,7 +106,7 @@ Those numbers are `Size`s, so one that's negative or over `Size.largest()`, such
 A panic in your own `subjects`, `without`, `apply` or `protected_totals`, such as a total that overflows, stops the call that ran it. So does running out of memory. The package's own indexes, lookups and sums are proved never to panic.
 
 ## What's proved
-These hold for any types of events and views, for calls that return. "Involves" always goes by what your `subjects` says.
+These are proved for calls that return, whatever your events' and views' functions compute. That general proof takes each value to be equal to itself, which a NaN isn't, so an erasure is also proved for one event and view that hold floats. No proof covers a view with an `equals` of its own. "Involves" always goes by what your `subjects` says.
 
 **Erasing**
 - After a complete erasure, no event or snapshot involves a chosen subject. A receipt is incomplete only if some event still does, and those are all held.
@@ -113,7 +114,7 @@ These hold for any types of events and views, for calls that return. "Involves" 
 - No call adds a subject to an event that's in the log, so an erasure never brings back someone who was erased earlier.
 - An erasure moves no event or snapshot, and changes no event that's held or isn't about a chosen subject.
 - An erasure leaves every protected total as it was, at the end of the log and in each snapshot.
-- The receipt lists exactly the events that were blanked, replaced and held, the holds on each, the snapshots that come after an erased or a held event, and the views that changed.
+- The receipt lists exactly the events that were blanked, replaced and held, the holds on each, the snapshots that come after an erased or a held event, and the views that `==` finds changed at the end of the log. If no event was erased, it lists no view.
 - Each list of positions, in a receipt or from a search, is in order and has no repeats.
 - A preview gives the receipt or the refusal that the erasure would. An erasure that succeeded can be repeated at once, and then changes no event.
 
@@ -137,4 +138,4 @@ The claims are beside the code. Those that span several calls are in proved.stet
 - The order of the lists of holds, views and altered totals, and that they have no repeats.
 - The wording of a refusal, and the figures in a `SnapshotPastEnd`.
 
-The tests also compare the package with a plain model over generated steps, erase from a million events, and release the example above in a project of its own.
+The tests also compare the package with a plain model over generated steps, erase from a million events, time erasures under 50,000 holds, and release the example above in a project of its own.
