@@ -4,6 +4,7 @@
 - **Does a hold stop the whole erasure?** The receipt lists both what was erased and what is held, so we erase all that isn't held. The erasure counts as *completed* only if nothing was held.
 - **When is a protected total compared?** At the end of the log, and also at each snapshot that's rebuilt. Otherwise blanking a sale and its later refund would quietly change last year's closing figures.
 - **When is a snapshot "marked as involving" a subject?** Whenever an event before it concerns that subject, whether or not a view kept anything from that event.
+- **Should a hold on an empty range be refused?** It holds nothing, so that "hold the whole log" works on an empty one. But a caller who takes `end` to be included, and gives `(5, 5)` for event 5, gets no warning.
 - **Which views are "involved" in an erasure?** The receipt lists those that `==` finds changed at the end of the log. It could list every view whenever an event is erased, which says less, but misses none whose stored copies need overwriting.
 - **Should a stored receipt with missing lists be refused?** They're read as empty, so `{}` is a complete receipt. Requiring them would break programs that write `Receipt {}`, and change a saved type.
 - **Should a receipt list a hold on a subject who has no events?** It lists only held events, so their erasure is complete, though the hold keeps their id until it's released.
