@@ -1,13 +1,18 @@
 # Notes
 
 ## Open questions about the spec
-- **Does a hold stop the whole erasure?** The receipt lists both what was erased and what is held, so we erase all that isn't held. The erasure counts as *completed* only if nothing was held.
-- **When is a protected total compared?** At the end of the log, and also at each snapshot that's rebuilt. Otherwise blanking a sale and its later refund would quietly change last year's closing figures.
-- **When is a snapshot "marked as involving" a subject?** Whenever an event before it concerns that subject, whether or not a view kept anything from that event.
-- **Should a hold on an empty range be refused?** It holds nothing, so that "hold the whole log" works on an empty one. But a caller who takes `end` to be included, and gives `(5, 5)` for event 5, gets no warning.
-- **Which views are "involved" in an erasure?** The receipt lists those that `==` finds changed at the end of the log. It could list every view whenever an event is erased, which says less, but misses none whose stored copies need overwriting.
-- **Should a stored receipt with missing lists be refused?** They're read as empty, so `{}` is a complete receipt. Requiring them would break programs that write `Receipt {}`, and change a saved type.
-- **Should a receipt list a hold on a subject who has no events?** It lists only held events, so their erasure is complete, though the hold keeps their id until it's released.
+- **May a settling report name a total that's named after a subject?** The report gives no subject's id, but it does give each refusal, and a refusal names its totals (rule 3). We give the refusal as it is, so a program that puts an id in a total's name will find it in the report.
+- **Should settling search for subjects who can only be erased together?** It tries everyone together, and then halves. So beside a troublesome third, two whose vouchers cancel out may be parted, and each is then truly refused alone. Finding every such group could take a replay for each combination.
+
+## Settled questions
+The owner has accepted each of these.
+- A hold doesn't stop the whole erasure. All that isn't held is erased, and the erasure counts as *completed* only if nothing was held.
+- A protected total is compared at the end of the log, and also at each snapshot that's rebuilt.
+- A snapshot is "marked as involving" a subject whenever an event before it concerns that subject, whether or not a view kept anything from that event.
+- A hold on an empty range isn't refused, and holds nothing.
+- A receipt lists the views that `==` finds changed at the end of the log.
+- A stored receipt's missing lists are read as empty, so `{}` is a complete receipt.
+- A receipt doesn't list a hold on a subject who has no events. Their erasure is complete, though the hold keeps their id until it's released.
 
 ## Rules that must always hold
 1. Once my erasure is completed, no event or snapshot involves me.
@@ -20,6 +25,9 @@
 8. My erasure is refused only for a bad stand-in or an altered total. Otherwise each of my events that isn't held becomes just what the program gave for it.
 9. Erasing someone else never brings me back.
 10. A hold stays in force until it's released by its name, even across saving and restoring.
+11. My request stays until it's withdrawn, even across saving and restoring, and it's called done exactly when no event or snapshot involves me.
+12. After settling, my request is open only because of a hold or a true refusal of my own erasure, never just because someone else's was refused.
+13. Neither settling nor erasing on arrival moves an event, changes one that's held or about nobody on the register, or alters a protected total.
 
 ## Other rules
 - A protected total that a view leaves out counts as 0, so one may appear or vanish only if it's 0.
@@ -31,3 +39,11 @@
 - Blanking an event takes it from all of its subjects. To keep it for the others, give a stand-in.
 - Erasing a subject who has no events succeeds with an empty receipt, so an erasure is safe to repeat.
 - Only the positions of snapshots are saved. Restoring replays the whole log, and refuses a position that's past its end.
+- Recording a request erases nothing, and repeating it changes nothing. A reference that's taken for another subject is refused and named.
+- References are compared exactly, and any text will do. One that was withdrawn is free again, and goes last if it's recorded anew.
+- A late event about subjects on the register is erased for all of them or for none. It's stored whole if it's held, its stand-in is bad, or a protected total would differ from what the whole event gives.
+- Settling tries the refused again after anyone else is erased, so settling twice in a row erases nothing the second time.
+- Each of a subject's open requests gets the same positions and outcome in a report.
+- A subject who has both held events and a refusal is reported as refused.
+- A register that's given to a history is recorded whole or not at all. It may repeat a request, but is refused if it gives one reference to two subjects.
+- A saved history with no register opens with an empty one. One whose register gives a reference to two subjects can't be read.
