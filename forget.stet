@@ -7,6 +7,7 @@ import bytes { Bytes }
 import json { Json }
 
 part events, views, snapshots, totals, holds, sweep, erasure, receipts, refusals, saving
+part requests
 part proofs/terms, proofs/lemmas
 
 // A log of events, with the views that are derived from it. Positions count from 0, and an event
@@ -17,6 +18,7 @@ pub type History<Event: Erasable, State: View<Event>> {
   // In order of position.
   pub readonly snapshots: List<Snapshot<State>>,
   pub readonly holds: Holds<Event.Subject>,
+  register: IndexedRegister<Event.Subject>,
   empty_views: Map<Text, State>,
 }
   // The views and snapshots hold just what the retained events give.
@@ -53,7 +55,8 @@ pub fn History.new(take empty_views: Map<Text, State>) -> History<Event, State> 
   claim result.holds.on_subjects.is_empty() and result.holds.on_ranges.is_empty()
 
   holds = Holds<Event.Subject> { on_subjects: Map(), on_ranges: [] }
-  History { entries: [], views: empty_views, snapshots: [], holds, empty_views }
+  register = IndexedRegister<Event.Subject> {}
+  History { entries: [], views: empty_views, snapshots: [], holds, register, empty_views }
 }
 
 // Adds an event to the end of the log, updates the views, and returns its position.
