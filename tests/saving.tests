@@ -1,4 +1,5 @@
 import bytes
+import codec
 import forget { Entry, History, Holds, Receipt, Saved, SnapshotPastEnd }
 import json
 import ./shop { Event, Person, Report, empty_views, history_of }
@@ -78,4 +79,13 @@ test "a history that an earlier version saved can be restored and erased" {
   expect history.snapshots[0].views["sales"] == :sales(500)
   expect history.holds_on(2) == ["audit", "lawsuit"]
   expect history.erase([:bob, :cat]).replaced == [3]
+  expect history.requests().is_empty()
+}
+
+test "bytes that were saved before there was a register open with an empty one" {
+  sample = "g7dwc7yr7YIfTTyfYsASJmFHbGF3c3VpdGBBAmPArnPBFV3CQ/ngGfQBwVkiwkP5wBImGEY="
+  encoded = codec.from_base64(sample) else panic("the sample is base64")
+  history = restored(bytes.try_decode<Saved<Event>>(encoded) else panic("it can't be read"))
+  expect history.entries == [:blank, :stand_in(:paid(none, 500)), :original(:paid(:bob, 70))]
+  expect history.holds_on(2) == ["lawsuit"] and history.requests().is_empty()
 }

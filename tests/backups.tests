@@ -1,0 +1,65 @@
+// Saving the register, with its history or alone.
+import bytes
+import forget { History, ReferenceTaken, Register, Request, Saved }
+import json
+import ./customers { Event, Shop, empty_views, history_of, listed }
+
+fn register_of(requests: [(Str, Int)]) -> Register<Int> {
+  Register { requests: requests.map(((reference, subject)) => Request { reference, subject }) }
+}
+
+test "the register is saved and restored with the history, in order" {
+  var history = history_of([:signed_up(7)])
+  history.record_request("R2", 8)
+  history.record_request("R1", 7)
+  saved = history.to_saved()
+  expect json.decode<Saved<Event>>(json.encode(saved)) == saved
+  expect bytes.try_decode<Saved<Event>>(bytes.encode(saved)) == saved
+
+  var again = History<Event, Shop>.restore(empty_views(), saved)
+  expect listed(again) == "R2 for 8 is done, R1 for 7 is open"
+  expect again.record_request("R1", 8) fails ReferenceTaken { reference: "R1" }
+}
+
+test "any register reads back alone" (register: Register<Int>) {
+  expect json.decode<Register<Int>>(json.encode(register)) == register
+  expect bytes.try_decode<Register<Int>>(bytes.encode(register)) == register
+}
+
+test "a register is written as just its references and ids, and isn't read without them" {
+  expect json.encode(register_of([("R1", 7)])) == `{"requests":[{"reference":"R1","subject":7}]}`
+  expect json.try_decode<Register<Int>>(`{}`) is none
+}
+
+test "a saved history isn't read if it gives one reference to two subjects" {
+  text = `{"entries":[],"snapshot_positions":[],"holds":{"on_subjects":[],"on_ranges":[]},`
+    + `"register":{"requests":[{"reference":"R1","subject":7},{"reference":"R1","subject":8}]}}`
+  expect json.try_decode<Saved<Event>>(text) is none
+
+  repeated = json.decode<Saved<Event>>(text.replace("8", "7"))
+  expect listed(History.restore(empty_views(), repeated)) == "R1 for 7 is done"
+}
+
+test "a register's requests go after those already there, and giving it again changes nothing" {
+  var history = history_of([:signed_up(7)])
+  history.record_request("R3", 9)
+  for _ in 0..2 {
+    history.record_register(register_of([("R2", 8), ("R3", 9), ("R1", 7), ("R2", 8)]))
+    expect listed(history) == "R3 for 9 is done, R2 for 8 is done, R1 for 7 is open"
+  }
+}
+
+test "if any of a register's requests is refused, none is recorded, and the first is named" {
+  var history = history_of([])
+  history.record_request("R1", 7)
+  expect history.record_register(register_of([("R2", 9), ("R1", 8)])) fails ReferenceTaken {
+    reference: "R1",
+  }
+
+  expect history.record_register(register_of([
+    ("R2", 9),
+    ("R2", 6),
+    ("R1", 8),
+  ])) fails ReferenceTaken { reference: "R2" }
+  expect history.to_register() == register_of([("R1", 7)])
+}
