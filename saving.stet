@@ -27,6 +27,9 @@ pub Register<Subject: Json + Key + Owned + Copy> is Json
 pub Register<Subject: Bytes<For> + Key + Owned + Copy> is Bytes
 pub Receipt is Json, Bytes
 pub HeldEvent is Json, Bytes
+pub Settlement is Json, Bytes
+pub Refusal is Json, Bytes
+pub AlteredTotal is Json, Bytes
 
 pub data SnapshotPastEnd { position: Size, log_size: Size }
 

@@ -2,7 +2,7 @@
 import bytes
 import forget { History, ReferenceTaken, Register, Request, Saved }
 import json
-import ./customers { Event, Shop, empty_views, history_of, listed }
+import ./customers { Event, Shop, empty_views, history_of, listed, report }
 
 fn register_of(requests: [(Str, Int)]) -> Register<Int> {
   Register { requests: requests.map(((reference, subject)) => Request { reference, subject }) }
@@ -62,4 +62,22 @@ test "if any of a register's requests is refused, none is recorded, and the firs
     ("R1", 8),
   ])) fails ReferenceTaken { reference: "R2" }
   expect history.to_register() == register_of([("R1", 7)])
+}
+
+test "a restored backup forgets again once it's given the register" {
+  var history = history_of([:signed_up(7), :paid(7, 1200), :signed_up(8)])
+  history.take_snapshot()
+  backup = history.to_saved()
+  history.record_request("R1", 7)
+  settlement = history.settle()
+  expect settlement.requests == [report("R1", [0, 1], :done)]
+
+  var restored = History<Event, Shop>.restore(empty_views(), backup)
+  register = json.decode<Register<Int>>(json.encode(history.to_register()))
+  restored.record_register(register)
+  expect listed(restored) == "R1 for 7 is open"
+  expect restored.settle() == settlement and restored.entries == history.entries
+
+  restored.record_register(register)
+  expect restored.to_saved() == history.to_saved()
 }

@@ -1,6 +1,6 @@
 // The shop that the register's tests use. Its customers are numbers, and some can't be erased.
 import bytes { Bytes }
-import forget { Erasable, History, Redaction, View }
+import forget { AlteredTotal, Erasable, History, Redaction, RequestOutcome, RequestReport, View }
 import json { Json }
 
 pub type Event =
@@ -60,4 +60,13 @@ pub fn listed(history: History<Event, Shop>) -> Text {
   history.requests()
     .map(request => "{request.reference} for {request.subject} is {request.state.name}")
     .join(", ")
+}
+
+pub fn report(reference: Str, erased: [Size], outcome: RequestOutcome) -> RequestReport {
+  RequestReport { reference, erased, outcome }
+}
+
+pub fn alters_revenue(before: Int, after: Int, position: Size) -> RequestOutcome {
+  altered = AlteredTotal { view: "shop", total: "revenue", position, before, after }
+  :refused(:alters_totals([altered]))
 }

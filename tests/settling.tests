@@ -1,0 +1,82 @@
+import bytes
+import forget { HeldEvent, History, Settlement }
+import json
+import ./customers { Event, Shop, alters_revenue, history_of, listed, report }
+
+// Records R1 for the first customer, R2 for the second, and so on.
+fn record(edit history: History<Event, Shop>, customers: [Int]) {
+  for index, customer in customers { history.record_request("R{index + 1}", customer) }
+}
+
+test "settling erases an open request's subject, and then has nothing to report" {
+  var history = history_of([:signed_up(7), :paid(7, 1200), :signed_up(8)])
+  history.take_snapshot()
+  record(edit history, [7])
+  expect history.settle()
+    == Settlement { requests: [report("R1", [0, 1], :done)], rebuilt_snapshots: [3] }
+  expect history.views["shop"] == Shop { members: [8], revenue: 1200 }
+  expect history.settle() == Settlement { requests: [], rebuilt_snapshots: [] }
+}
+
+test "troublesome subjects don't stop the rest" {
+  var history =
+    history_of([:signed_up(7), :voucher(8, 500), :signed_up(8), :signed_up(9), :note(6)])
+  record(edit history, [7, 8, 9, 6])
+  expect history.settle().requests == [
+    report("R1", [0], :done),
+    report("R2", [], alters_revenue(500, 0, position: 5)),
+    report("R3", [3], :done),
+    report("R4", [], :refused(:bad_stand_in(4))),
+  ]
+
+  expect history.entries
+    == [:blank, :original(:voucher(8, 500)), :original(:signed_up(8)), :blank, :original(:note(6))]
+  expect listed(history) == "R1 for 7 is done, R2 for 8 is open, R3 for 9 is done, R4 for 6 is open"
+}
+
+test "subjects whose vouchers cancel out are erased together" {
+  var history = history_of([:voucher(7, 500), :voucher(8, -500)])
+  record(edit history, [7, 8])
+  expect history.settle().requests == [report("R1", [0], :done), report("R2", [1], :done)]
+}
+
+test "with a snapshot between their vouchers, each gets their own refusal" {
+  var history = history_of([:voucher(7, 500)])
+  history.take_snapshot()
+  history.append(:voucher(8, -500))
+  record(edit history, [7, 8])
+  before = history.to_saved()
+  settlement = history.settle()
+  expect settlement.requests == [
+    report("R1", [], alters_revenue(500, 0, position: 1)),
+    report("R2", [], alters_revenue(0, 500, position: 2)),
+  ]
+
+  expect settlement.rebuilt_snapshots.is_empty() and history.to_saved() == before
+}
+
+test "each of a subject's requests is reported, and one that was already done isn't" {
+  var history = history_of([:signed_up(7), :paid(7, 1200)])
+  history.hold_events("audit", 1, 2)
+  record(edit history, [7, 8, 7])
+  held = HeldEvent { position: 1, holds: ["audit"] }
+  expect history.settle().requests
+    == [report("R1", [0], :held([held])), report("R3", [0], :held([held]))]
+}
+
+test "a subject who is both held and refused is reported as refused" {
+  var history = history_of([:signed_up(7), :voucher(7, 500)])
+  history.hold_events("audit", 0, 1)
+  record(edit history, [7])
+  expect history.settle().requests == [report("R1", [], alters_revenue(500, 0, position: 2))]
+}
+
+test "a report can be saved, and names no subject" {
+  var history = history_of([:signed_up(771), :signed_up(772), :voucher(773, 500), :note(774)])
+  history.hold_subject("lawsuit", 772)
+  record(edit history, [771, 772, 773, 774])
+  settlement = history.settle()
+  expect json.decode<Settlement>(json.encode(settlement)) == settlement
+  expect bytes.try_decode<Settlement>(bytes.encode(settlement)) == settlement
+  expect not json.encode(settlement).contains("77")
+}
