@@ -7,7 +7,7 @@ import bytes { Bytes }
 import json { Json }
 
 part events, views, snapshots, totals, holds, sweep, erasure, receipts, refusals, saving
-part requests, settling
+part requests, settling, arrivals
 part proofs/terms, proofs/lemmas
 
 // A log of events, with the views that are derived from it. Positions count from 0, and an event
@@ -59,11 +59,23 @@ pub fn History.new(take empty_views: Map<Text, State>) -> History<Event, State> 
   History { entries: [], views: empty_views, snapshots: [], holds, register, empty_views }
 }
 
-// Adds an event to the end of the log, updates the views, and returns its position.
+// Adds an event to the end of the log, updates the views, and returns its position. If it's about
+// someone on the register, the log may get its stand-in or a blank, so store what's at that
+// position and not the event.
 pub fn History.append(edit self, take event: Event) -> ignorable Size {
-  claim result == old @entries.size and identical(@entries, old @entries + [:original(old event)])
+  claim result == old @entries.size and @entries.size == result + 1
+  claim identical(@entries[..result], old @entries)
+  claim if every subject in (old event).subjects() { not @register.subjects.has(subject) } {
+    identical(@entries[result], :original(old event))
+  }
 
-  @push(:original(event))
+  entry: Entry<Event> = :original(event)
+  if not @register.subjects.is_empty() and entry.concerns_any(@register.subjects) {
+    @push_late(entry)
+  } else {
+    @push(entry)
+  }
+
   @entries.size - 1
 }
 
