@@ -1,12 +1,16 @@
 // Compares a History with a plain model that's written from the spec. The model keeps no views, and
 // replays its whole log whenever it needs one.
-import forget { AlteredTotal, HeldEvent, History, Receipt, Refusal }
+import forget {
+  AlteredTotal, HeldEvent, History, ListedRequest, Receipt, ReferenceTaken, Refusal, Register,
+  Request, RequestOutcome, RequestReport, Settlement,
+}
 import ./shop { Event, Person, Report, empty_views, history_of }
 
 // These are small so that positions coincide, and amounts cancel out.
 type Position = Int where 0 <= it <= 7
 type Cents = i16 where -1 <= it <= 1
 type Case = audit | lawsuit
+type Reference = r1 | r2 | r3 | r4
 
 type Step =
   | append(Event)
@@ -18,9 +22,20 @@ type Step =
   | release(Case)
   | erase(List<Person>)
   | restore
+  | record(Reference, Person)
+  | record_register(List<(Reference, Person)>)
+  | withdraw(Reference)
+  | settle
 
 type ModelHold { name: Text, subject: Person?, positions: List<Int> }
-type Model { log: List<Event?> = [], snapshots: List<Size> = [], holds: List<ModelHold> = [] }
+
+type Model {
+  log: List<Event?> = [],
+  snapshots: List<Size> = [],
+  holds: List<ModelHold> = [],
+  requests: List<Request<Person>> = [],
+}
+
 type Outcome = done(Receipt) | refused(Refusal)
 
 fn Model.views_at(self, end: Size) -> Map<Text, Report> {
@@ -99,15 +114,96 @@ fn Model.erase(edit self, chosen: [Person]) -> Outcome {
   :done(receipt)
 }
 
+fn Model.events_about(self, person: Person) -> List<Size> {
+  var positions = List<Size>()
+  for position, slot in @log {
+    if slot is some(event) and event.subjects().has(person) { positions.push(position) }
+  }
+
+  positions
+}
+
+fn Model.listed(self) -> List<ListedRequest<Person>> {
+  @requests.map(request => ListedRequest {
+    reference: request.reference,
+    subject: request.subject,
+    state: if @events_about(request.subject).is_empty() { :done } else { :open },
+  })
+}
+
+// Returns the reference that's refused, if any is.
+fn Model.record(edit self, requests: [Request<Person>]) -> Text? {
+  var all = copy @requests
+  for request in requests {
+    if all.any(other => other.reference == request.reference and other != request) {
+      return request.reference
+    }
+
+    all.push_unique(request)
+  }
+
+  @requests = all
+  none
+}
+
+fn Model.append(edit self, event: Event) -> Size {
+  position = @log.size
+  registered = @requests.map(request => request.subject)
+  var erased = copy self
+  erased.log.push(anonymous(event, registered))
+  @log.push(event)
+  if event.subjects().any(person => registered.has(person))
+      and @holds_on(position, event.subjects()).is_empty()
+      and erased.revenue_at(position + 1) == @revenue_at(position + 1) {
+    self = erased
+  }
+
+  position
+}
+
+// The grouping is the package's choice, so the model is told whom it left out. In this shop, groups
+// that can be erased in turn can also be erased together.
+fn Model.settle(edit self, left_out: [Text]) -> Settlement {
+  before = copy self
+  open = @requests.filter(request => not @events_about(request.subject).is_empty())
+  var erasure = @erase(open.map(request => request.subject))
+  if erasure is :refused(_) {
+    rest = open.filter(request => not left_out.has(request.reference))
+    erasure = @erase(rest.map(request => request.subject))
+  }
+
+  :done(receipt) = erasure else panic("those who weren't refused can be erased")
+  requests = open.map(request => {
+    left = @events_about(request.subject)
+    erased = before.events_about(request.subject).filter(position => not left.has(position))
+    RequestReport { reference: request.reference, erased, outcome: @outcome_for(request.subject) }
+  })
+
+  Settlement { requests, rebuilt_snapshots: receipt.rebuilt_snapshots }
+}
+
+fn Model.outcome_for(self, person: Person) -> RequestOutcome {
+  if @events_about(person).is_empty() { return :done }
+  var alone = copy self
+  match alone.erase([person]) {
+    :refused(refusal) => :refused(refusal)
+    :done(receipt) => {
+      expect alone.log == @log
+      :held(receipt.held_events)
+    }
+  }
+}
+
+fn taken_reference(record: fn() fails ReferenceTaken) -> Text? {
+  record() catch taken { return taken.reference }
+  none
+}
+
 fn take_step(edit history: History<Event, Report>, edit model: Model, step: Step) {
   match step {
-    :append(event) => {
-      expect history.append(event) == model.log.size
-      model.log.push(event)
-    }
+    :append(event) => { expect history.append(event) == model.append(event) }
     :tip(person, cents) => {
-      history.append(:tipped(person, cents))
-      model.log.push(:tipped(person, cents))
+      expect history.append(:tipped(person, cents)) == model.append(:tipped(person, cents))
     }
     :take_snapshot => {
       expect history.take_snapshot() == model.log.size
@@ -140,6 +236,25 @@ fn take_step(edit history: History<Event, Report>, edit model: Model, step: Step
       }
     }
     :restore => history = History.restore(empty_views(), history.to_saved())
+    :record(reference, subject) => {
+      taken = taken_reference(() => history.record_request(reference.name, subject))
+      expect taken == model.record([Request { reference: reference.name, subject }])
+    }
+    :record_register(pairs) => {
+      requests = pairs.map(pair => Request { reference: pair.0.name, subject: pair.1 })
+      taken = taken_reference(() => history.record_register(Register { requests }))
+      expect taken == model.record(requests)
+    }
+    :withdraw(reference) => {
+      was_there = model.requests.any(request => request.reference == reference.name)
+      expect history.withdraw_request(reference.name) == was_there
+      model.requests.retain(request => request.reference != reference.name)
+    }
+    :settle => {
+      settlement = history.settle()
+      refused = settlement.requests.filter(report => report.outcome is :refused(_))
+      expect settlement == model.settle(left_out: refused.map(report => report.reference))
+    }
   }
 }
 
@@ -148,6 +263,7 @@ test "a history agrees with the model after every step" (steps: List<Step>) {
   for step in steps {
     take_step(edit history, edit model, step)
     expect history.entries.map(entry => copy entry.event()) == model.log
+    expect history.requests() == model.listed()
     expect history.views == model.views_at(model.log.size)
     expect history.views_at(model.log.size / 2) == model.views_at(model.log.size / 2)
     expect history.snapshots.map(snapshot => snapshot.position) == model.snapshots
