@@ -1,4 +1,4 @@
-// Checks that an erasure isn't slowed by the number of holds. Prints how long each one took.
+// Checks that the number of holds doesn't slow erasing or settling. Prints how long each one took.
 import forget { Erasable, History, Redaction, View }
 
 const event_count = 200_000
@@ -33,6 +33,17 @@ fn time_erasure(label: Str, take history: History<Visit, Unused>, held_count: In
   took = Clock.monotonic() - start
   Console.print("{label}: {took.ms()} ms")
   if receipt.held_events.size != held_count { panic("the wrong number of events was held") }
+  took
+}
+
+fn time_settling(take history: History<Visit, Unused>, held_count: Int) -> Duration {
+  history.record_request("R1", 0)
+  start = Clock.monotonic()
+  settlement = history.settle()
+  took = Clock.monotonic() - start
+  Console.print("  by settling: {took.ms()} ms")
+  listed = if settlement.requests[0].outcome is :held(events) { events.size } else { 0 }
+  if listed != held_count { panic("the wrong number of events was held") }
   took
 }
 
@@ -81,7 +92,8 @@ fn main() -> u8 {
   for layout in Layout.all {
     var history = full_history()
     held_count = place_holds(edit history, layout)
-    if time_erasure(layout.name, history, held_count) > limit {
+    erasing = time_erasure(layout.name, history, held_count)
+    if max(erasing, time_settling(history, held_count)) > limit {
       Console.print("  that's over the limit of {limit.ms()} ms")
       status = 1
     }

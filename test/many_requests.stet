@@ -1,0 +1,117 @@
+// Checks that settling and appending stay fast with many requests. Prints how long each part took.
+import forget { Erasable, History, Redaction, View }
+
+const customer_count = 10_000
+const snapshot_count = 20
+const asking_count = 1_000
+const voucher_holders: List<Int> = [100, 500, 900]
+
+type Event = paid(customer: Int?, cents: Int) | voucher(customer: Int, cents: Int)
+
+Event is Erasable {
+  Subject = Int
+
+  fn subjects(self) -> List<Int> {
+    if self is :paid(some(customer), _) | :voucher(customer, _) { [customer] } else { [] }
+  }
+
+  fn without(self, _customer: Int) -> Redaction<Event> {
+    if self is :paid(_, cents) { :stand_in(:paid(none, cents)) } else { :blank }
+  }
+}
+
+data Sales { revenue: Int = 0, spent_by: Map<Int, Int> = Map() }
+
+Sales is View<Event> {
+  fn apply(edit self, event: Event) {
+    @revenue += match event {
+      :paid(_, cents) | :voucher(_, cents) => cents
+    }
+
+    if event is :paid(some(customer), cents) { @spent_by.get_or_insert(customer, 0) += cents }
+  }
+
+  fn protected_totals(self) -> Map<Text, Int> { Map.of_pairs([("revenue", @revenue)]) }
+}
+
+fn history_of(payment_count: Int) -> History<Event, Sales> {
+  var history = History<Event, Sales>.new(Map.of_pairs([("sales", Sales {})]))
+  for position in 0..payment_count {
+    history.append(:paid(position % customer_count, 250))
+    if (position + 1) % (payment_count / snapshot_count) == 0 { history.take_snapshot() }
+  }
+
+  history
+}
+
+fn time(label: Str, work: fn()) -> Duration {
+  start = Clock.monotonic()
+  work()
+  took = Clock.monotonic() - start
+  Console.print("{label}: {took.ms()} ms")
+  took
+}
+
+fn confirm(fact: Bool, what: Str) {
+  if not fact { panic("expected that {what}") }
+}
+
+fn check_settling() {
+  var history = history_of(100_000)
+  for customer in voucher_holders { history.append(:voucher(customer, 500)) }
+
+  var plain = copy history
+  one_by_one = time("erase one by one", () => {
+    for customer in 0..asking_count {
+      _ = plain.erase([customer]) catch _ {}
+    }
+  })
+
+  for customer in 0..asking_count { history.record_request("R{customer}", customer) }
+  settling = time("settle", () => {
+    reports = history.settle().requests
+    refused =
+      reports.filter(report => report.outcome is :refused(_)).map(report => report.reference)
+    confirm(reports.count(report => report.outcome is :done) == 997, "997 were done")
+    confirm(refused == ["R100", "R500", "R900"], "the three with vouchers were refused")
+  })
+
+  confirm(history.entries == plain.entries, "both ways give the same log")
+  confirm(settling * 5 < one_by_one, "settling takes less than a fifth of the time")
+}
+
+fn time_appends(request_count: Int) -> Duration {
+  var history = history_of(0)
+  for index in 0..request_count { history.record_request("R{index}", customer_count + index) }
+  time("append a million events beside {request_count} requests", () => {
+    for position in 0..1_000_000 { history.append(:paid(position % customer_count, 250)) }
+  })
+}
+
+fn time_late_events(log_size: Int) -> Duration {
+  var history = history_of(log_size)
+  for position in history.snapshots.map(snapshot => snapshot.position) {
+    history.drop_snapshot(position)
+  }
+
+  history.record_request("R7", 7)
+  time("append 2,000 late events to a log of {log_size}", () => {
+    for _ in 0..2_000 { history.append(:paid(7, 250)) }
+  })
+}
+
+// This leaves room for a busy machine. Reading the whole register or log each time takes far
+// longer.
+fn is_comparable(small: Duration, large: Duration) -> Bool { large < small * 5 + 500ms }
+
+fn main() {
+  check_settling()
+  confirm(
+    is_comparable(time_appends(0), time_appends(100_000)),
+    "appending doesn't read the register",
+  )
+  confirm(
+    is_comparable(time_late_events(10_000), time_late_events(1_000_000)),
+    "appending doesn't replay the log",
+  )
+}
