@@ -44,6 +44,13 @@ pub type History<Event: Erasable, State: View<Event>> {
   claim every pub method except [take_snapshot, drop_snapshot, erase, settle] {
     identical(@snapshots, old @snapshots)
   }
+  // A request stays until it's withdrawn, and none is recorded unasked.
+  claim every pub method except [withdraw_request] {
+    (old @register.requests).is_prefix_of(@register.requests)
+  }
+  claim every pub method except [record_request, record_register, withdraw_request] {
+    identical(@register, old @register)
+  }
   // Whatever got into the empty views would be in every replay, where no erasure could reach it.
   claim every method { identical(@empty_views, old @empty_views) }
 
@@ -52,6 +59,7 @@ pub type History<Event: Erasable, State: View<Event>> {
 pub fn History.new(take empty_views: Map<Text, State>) -> History<Event, State> {
   claim result.entries.is_empty() and identical(result.empty_views, old empty_views)
   claim result.snapshots.is_empty()
+  claim result.register.requests.is_empty()
   claim result.holds.on_subjects.is_empty() and result.holds.on_ranges.is_empty()
 
   holds = Holds<Event.Subject> { on_subjects: Map(), on_ranges: [] }

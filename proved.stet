@@ -9,8 +9,8 @@ must only panic explicitly
 
 import ./forget { Erasable, History, Receipt, Redaction, Refusal, SnapshotPastEnd, View }
 
-// A history that was saved can always be restored, into any views, and loses no event, hold or
-// snapshot.
+// A history that was saved can always be restored, into any views, and loses no event, hold,
+// snapshot or request.
 pub fn save_and_restore<Event: Erasable, State: View<Event>>(
   history: History<Event, State>,
   take empty_views: Map<Text, State>,
@@ -23,7 +23,29 @@ pub fn save_and_restore<Event: Erasable, State: View<Event>>(
       and result.has_snapshot(position) == history.has_snapshot(position)
   }
 
+  claim succeeds and identical(result.to_register().requests, history.to_register().requests)
+
   History.restore(empty_views, history.to_saved())
+}
+
+// A request is called done exactly when the searches find no event or snapshot about its subject.
+pub fn list_and_search<Event: Erasable, State: View<Event>>(
+  history: History<Event, State>,
+  index: Size,
+) -> Bool {
+  claim result
+
+  requests = history.requests()
+  request = requests.get(index) else return true
+  events = history.events_about([request.subject])
+  snapshots = history.snapshots_about([request.subject])
+  prove every position: Size {
+    events.has(position) == history.names_at(position, request.subject)
+  }
+
+  prove if events.size > 0 { events.has(events[0]) }
+  prove if snapshots.size > 0 { snapshots.has(snapshots[0]) }
+  (request.state is :done) == (events.is_empty() and snapshots.is_empty())
 }
 
 // Those whose erasure was complete stay forgotten, whatever comes of a later erasure. This asks

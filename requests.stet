@@ -24,8 +24,36 @@ type IndexedRegister<Subject: Key + Owned + Copy> {
   by_reference: Map<Text, Subject> = Map(),
   subjects: Set<Subject> = Set(),
 }
+  claim has_distinct_references(@requests)
+  // The indexes have just what the requests do, so a withdrawn one leaves nothing behind.
+  claim every request in @requests {
+    @by_reference.get(request.reference) == request.subject and @subjects.has(request.subject)
+  }
+  claim every reference, _ in @by_reference {
+    any request in @requests { request.reference == reference }
+  }
+  claim every subject in @subjects {
+    any request in @requests { request.subject == subject }
+  }
+
+// Whether one of these requests has this one's reference, for another subject.
+pub spec fn is_taken<Subject: Key>(
+  request: Request<Subject>,
+  requests: [Request<Subject>],
+) -> Bool {
+  any other in requests {
+    other.reference == request.reference and other.subject != request.subject
+  }
+}
 
 fn IndexedRegister.record(edit self, request: Request<Subject>) fails ReferenceTaken {
+  claim fails == is_taken(request, old @requests)
+  claim if fails taken { taken.reference == request.reference }
+  claim identical(
+    @requests,
+    if fails or (old @requests).has(request) { old @requests } else { old @requests + [request] },
+  )
+
   if @by_reference.get(request.reference) is some(subject) {
     if subject != request.subject { fail ReferenceTaken { reference: request.reference } }
     return
@@ -37,6 +65,9 @@ fn IndexedRegister.record(edit self, request: Request<Subject>) fails ReferenceT
 }
 
 fn IndexedRegister.withdraw(edit self, reference: Str) -> Bool {
+  claim result == any request in old @requests { request.reference == reference }
+  claim identical(@requests, (old @requests).filter(request => request.reference != reference))
+
   subject = @by_reference.swap_remove(reference) else return false
   @requests.retain(request => request.reference != reference)
   if not @requests.any(request => request.subject == subject) { _ = @subjects.swap_remove(subject) }
@@ -46,14 +77,41 @@ fn IndexedRegister.withdraw(edit self, reference: Str) -> Bool {
 // Records a request, unless it's already there. This erases nothing.
 pub fn History.record_request(edit self, reference: Str, subject: Event.Subject)
     fails ReferenceTaken {
+  spec before = old @register.requests
+  spec request = Request { reference, subject }
+
+  // It's refused just when the reference is someone else's, and the refusal names it.
+  claim fails == is_taken(request, before)
+  claim if fails taken { taken.reference == reference }
+
+  // A new request goes last. One that's repeated or refused changes nothing.
+  claim identical(
+    @register.requests,
+    if fails or before.has(request) { before } else { before + [request] },
+  )
+
   @register.record(Request { reference, subject })
 }
 
 // Returns false if no request has this reference. Whatever was erased stays erased.
-pub fn History.withdraw_request(edit self, reference: Str) -> Bool { @register.withdraw(reference) }
+pub fn History.withdraw_request(edit self, reference: Str) -> Bool {
+  spec before = old @register.requests
+
+  claim result == any request in before { request.reference == reference }
+  claim identical(@register.requests, before.filter(request => request.reference != reference))
+
+  @register.withdraw(reference)
+}
 
 // Lists the requests in the order recorded. This reads the whole log to find their states.
 pub fn History.requests(self) -> List<ListedRequest<Event.Subject>> {
+  claim result.size == @register.requests.size
+  claim every index, request in @register.requests {
+    result[index].reference == request.reference
+      and result[index].subject == request.subject
+      and (result[index].state is :open) == @involves(request.subject)
+  }
+
   open = @open_positions()
   @register.requests.map(request => ListedRequest {
     reference: request.reference,
@@ -64,9 +122,25 @@ pub fn History.requests(self) -> List<ListedRequest<Event.Subject>> {
 
 // Returns each subject who has an open request, with the positions of their events in order.
 fn History.open_positions(self) -> Map<Event.Subject, List<Size>> {
+  claim @lists_open_positions(result, @entries.size)
+
   var open = Map<Event.Subject, List<Size>>()
   for position, entry in @entries {
-    for subject in entry.subjects() {
+    invariant @lists_open_positions(open, position)
+
+    subjects = entry.subjects()
+    for index, subject in subjects {
+      invariant every who: Event.Subject {
+        if open.get(who) is some(listed) { listed.size > 0 and is_increasing(listed) }
+      }
+
+      invariant every who: Event.Subject, at: Size {
+        (open.get(who) is some(listed) and listed.has(at))
+          == (@register.subjects.has(who)
+            and ((at < position and @names_at(at, who))
+              or (at == position and subjects[..index].has(who))))
+      }
+
       if not @register.subjects.has(subject) { continue }
 
       // An event may name someone twice.
@@ -76,4 +150,13 @@ fn History.open_positions(self) -> Map<Event.Subject, List<Size>> {
   }
 
   open
+}
+
+// Whether any event involves this subject.
+pub spec fn History.involves(self, subject: Event.Subject) -> Bool {
+  any position in 0..@entries.size { @names_at(position, subject) }
+}
+
+pub spec fn History.names_at(self, position: Int, subject: Event.Subject) -> Bool {
+  @entries.get(position) is some(entry) and entry.subjects().has(subject)
 }

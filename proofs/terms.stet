@@ -107,3 +107,21 @@ spec fn is_difference<Event, State: View<Event>>(
     and after.get(altered.view) is some(now)
     and altered.is_change(was.protected_totals(), now.protected_totals())
 }
+
+// Whether these are just the subjects on the register whom the first `end` entries involve, each
+// with just their positions.
+spec fn History.lists_open_positions(self, open: Map<Event.Subject, List<Size>>, end: Int) -> Bool {
+  (every who: Event.Subject {
+    if open.get(who) is some(listed) { listed.size > 0 and is_increasing(listed) }
+  })
+    and every who: Event.Subject, at: Size {
+      (open.get(who) is some(listed) and listed.has(at))
+        == (@register.subjects.has(who) and at < end and @names_at(at, who))
+    }
+}
+
+spec fn has_distinct_references<Subject>(requests: [Request<Subject>]) -> Bool {
+  every later in 0..requests.size {
+    every earlier in 0..later { requests[earlier].reference != requests[later].reference }
+  }
+}
