@@ -26,81 +26,215 @@ pub type RequestOutcome =
 
 // Erases the subjects of the open requests. Those who are refused don't stop the rest.
 pub fn History.settle(edit self) -> Settlement {
+  spec before = old self
+  spec open = before.register.requests.filter(request => before.involves(request.subject))
+  spec everyone = open.map(request => request.subject)
+
+  // No event moves, and one that's held or about nobody on the register stays as it is.
+  claim @entries.size == before.entries.size
+  claim every position, entry in before.entries {
+    if before.is_held(position) or not entry.involves(before.register.subjects) {
+      identical(@entries[position], entry)
+    }
+  }
+
+  // An event changes only for someone on the register who loses all of their unheld events.
+  claim @follows_by_erasures(before)
+  claim @has_totals_of(before)
+
+  // If the open requests' subjects can all be erased together, that's what happens.
+  claim before.refuses(everyone) or @follows_by_erasing(everyone, before)
+
+  // Each request that was open has a report, which is true of the history as it's left.
+  claim result.requests.size == open.size
+  claim every index, request in open { @is_true_report(result.requests[index], request, before) }
+
+  // The snapshots that are listed are just those after an event that changed.
+  claim is_increasing(result.rebuilt_snapshots)
+  claim every end: Size {
+    result.rebuilt_snapshots.has(end)
+      == (@has_snapshot(end) and any position, entry in before.entries {
+        position < end and not identical(@entries[position], entry)
+      })
+  }
+
   was_open = @open_positions()
-  refusals = @erase_all_possible(was_open.keys())
-  requests = @report_requests(was_open, refusals)
+  subjects = was_open.keys()
+  prove every subject: Event.Subject {
+    subjects.has(subject) == (before.register.subjects.has(subject) and before.involves(subject))
+  }
+
+  refusals = @erase_all_possible(subjects)
+  prove every subject: Event.Subject { everyone.has(subject) == subjects.has(subject) }
+  requests = @report_requests(was_open, refusals, proof_only(before))
   first_erased = requests.filter_map(report => report.erased.first()).min()
+  prove every report in requests {
+    every position in report.erased {
+      position < @entries.size and not identical(@entries[position], before.entries[position])
+    }
+  }
+
+  proof changes_are_for_open_requests(self, before)
+  prove every position, entry in before.entries {
+    identical(@entries[position], entry) or any report in requests { report.erased.has(position) }
+  }
+
+  prove every report in requests {
+    every position in report.erased { first_erased is some(first) and first <= position }
+  }
+
+  prove if first_erased is some(first) {
+    any report in requests { report.erased.has(first) }
+  }
+
   rebuilt_snapshots = if first_erased is some(first) { @snapshots_after(first) } else { [] }
   Settlement { requests, rebuilt_snapshots }
 }
 
 // Returns those who are left, each with the refusal that erasing them alone would now get.
-fn History.erase_all_possible(
-  edit self,
-  take waiting: List<Event.Subject>,
-) -> Map<Event.Subject, Refusal> {
+fn History.erase_all_possible(edit self, group: [Event.Subject]) -> Map<Event.Subject, Refusal> {
+  spec before = old self
+  proved require every subject in group { @register.subjects.has(subject) }
+  claim @follows_by_erasures(before) and @has_totals_of(before)
+  claim before.refuses(group) or @follows_by_erasing(group, before)
+  claim every subject in group { result.has(subject) or @is_cleared(subject) }
+  claim every subject, refusal in result { @refuses_alone(subject, refusal) }
+
   // One erasure can lift or change another's refusal, so only a round that erases nobody is final.
+  var waiting = copy group
   while not waiting.is_empty() {
-    var refusals = Map<Event.Subject, Refusal>()
-    @erase_by_halves(waiting, edit refusals)
-    if waiting.all(subject => refusals.has(subject)) { return refusals }
-    waiting.retain(subject => refusals.has(subject))
+    decreases waiting.size
+    invariant before.refuses(group)
+      or if waiting.is_empty() {
+        @follows_by_erasing(group, before)
+      } else {
+        identical(self, before) and identical(waiting, group)
+      }
+
+    invariant @follows_by_erasures(before) and @has_totals_of(before)
+    invariant every subject in waiting { @register.subjects.has(subject) }
+    invariant every subject in group { waiting.has(subject) or @is_cleared(subject) }
+
+    refused = @erase_by_halves(waiting)
+    if refused.size == waiting.size { return Map.of_pairs(refused) }
+    waiting = refused.map(((subject, _)) => subject)
   }
 
   Map()
 }
 
-// Erases a group together, or else each half of it, and notes who is refused even alone. So each of
-// those costs about two attempts for each doubling of the group.
-fn History.erase_by_halves(
-  edit self,
-  group: [Event.Subject],
-  edit refusals: Map<Event.Subject, Refusal>,
-) {
+// Erases a group together, or else each half of it, and returns those who are refused even alone.
+// Each of those costs two attempts for each time that the group is halved.
+fn History.erase_by_halves(edit self, group: [Event.Subject]) -> List<(Event.Subject, Refusal)> {
   require group.size > 0
+  decreases group.size
+  spec before = old self
+  proved require every subject in group { @register.subjects.has(subject) }
+  claim @follows_by_erasures(before) and @has_totals_of(before)
+  claim every subject in group {
+    @is_cleared(subject) or any pair in result { pair.0 == subject }
+  }
+
+  claim before.refuses(group) or (result.is_empty() and @follows_by_erasing(group, before))
+  claim result.size <= group.size and every pair in result { group.has(pair.0) }
+  claim if result.size == group.size {
+    identical(self, before) and every pair in result { @refuses_alone(pair.0, pair.1) }
+  }
 
   _ = @erase(group) catch refusal {
-    if group is [subject] {
-      refusals[subject] = refusal
-    } else {
-      @erase_by_halves(group[..group.size / 2], edit refusals)
-      @erase_by_halves(group[group.size / 2..], edit refusals)
-    }
+    if group is [subject] { return [(subject, refusal)] }
+    refused = @erase_by_halves(group[..group.size / 2])
+    return refused + @erase_by_halves(group[group.size / 2..])
   }
+
+  []
 }
 
 fn History.report_requests(
   self,
   was_open: Map<Event.Subject, List<Size>>,
   refusals: Map<Event.Subject, Refusal>,
+  before: ProofOnly<History<Event, State>>,
 ) -> List<RequestReport> {
+  spec open = @register.requests.filter(request => before.involves(request.subject))
+  proved require identical(@register, before.register)
+  proved require before.lists_open_positions(was_open, before.entries.size)
+  proved require every subject, _ in was_open { refusals.has(subject) or @is_cleared(subject) }
+  proved require every subject, refusal in refusals { @refuses_alone(subject, refusal) }
+  claim result.size == open.size
+  claim every index, request in open { @is_true_report(result[index], request, before) }
+
   still_open = @open_positions()
   holds = @holds_on_requests()
+  prove every request in @register.requests {
+    was_open.has(request.subject) == before.involves(request.subject)
+  }
+
+  requests = @register.requests.filter(request => was_open.has(request.subject))
+  prove identical(requests, open)
   var reports = List<RequestReport>()
-  for request in @register.requests {
-    positions = was_open.get(request.subject) else continue
+  for index, request in requests {
+    invariant reports.size == index
+    invariant every done, report in reports { @is_true_report(report, requests[done], before) }
+
     left = still_open.get(request.subject) else []
-    kept = Set.of(left)
-    erased = positions.filter(position => not kept.has(position))
-    outcome = outcome_of(left, refusals.get(request.subject), holds)
+    erased = difference(was_open[request.subject], left)
+    outcome = @outcome_for(request.subject, left, refusals, holds)
     reports.push(RequestReport { reference: request.reference, erased, outcome })
   }
 
   reports
 }
 
-// Takes the positions that still involve a request's subject.
-fn outcome_of(left: [Size], refusal: Refusal?, holds: Map<Size, List<Text>>) -> RequestOutcome {
+fn difference(positions: [Size], left_out: [Size]) -> List<Size> {
+  claim if is_increasing(positions) { is_increasing(result) }
+  claim every position: Size {
+    result.has(position) == (positions.has(position) and not left_out.has(position))
+  }
+
+  unwanted = Set.of(left_out)
+  positions.filter(position => not unwanted.has(position))
+}
+
+// Takes the positions that still involve the subject.
+fn History.outcome_for(
+  self,
+  subject: Event.Subject,
+  left: [Size],
+  refusals: Map<Event.Subject, Refusal>,
+  holds: Map<Size, List<Text>>,
+) -> RequestOutcome {
+  proved require @register.subjects.has(subject) and @lists_holds_on_requests(holds, @entries.size)
+  proved require is_increasing(left)
+    and every position: Size { left.has(position) == @names_at(position, subject) }
+  proved require if refusals.get(subject) is some(refusal) {
+    @refuses_alone(subject, refusal)
+  } else {
+    @is_cleared(subject)
+  }
+
+  claim @has_outcome(subject, result)
+
   if left.is_empty() { return :done }
-  if refusal is some(reason) { return :refused(reason) }
+  prove @names_at(left[0], subject)
+  if refusals.get(subject) is some(refusal) { return :refused(refusal) }
   :held(left.map(position => HeldEvent { position, holds: holds[position] }))
 }
 
 // Returns the position of each event about someone on the register, with the names of any holds on
 // it. Calling `holds_on` for each would read all the range holds every time.
 fn History.holds_on_requests(self) -> Map<Size, List<Text>> {
+  claim @lists_holds_on_requests(result, @entries.size)
+
   var holds = Map<Size, List<Text>>(), ranges = RangeSweep(@holds.on_ranges)
   for position, entry in @entries {
+    invariant @lists_holds_on_requests(holds, position)
+    invariant every name: Text, later: Size {
+      if later >= position {
+        ranges.covers(name, later) == @holds.covers_position(name, later)
+      }
+    }
+
     if entry.concerns_any(@register.subjects) {
       holds[position] = @with_subject_holds(position, ranges.advance_to(position))
     }

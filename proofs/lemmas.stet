@@ -37,3 +37,25 @@ proof fn rebuilt_snapshots_are_listed<Event: Erasable, State: View<Event>>(
 
   claim history.lists_rebuilt_snapshots(receipt)
 }
+
+// An event that settling changed has lost the subject of a request that was open.
+proof fn changes_are_for_open_requests<Event: Erasable, State: View<Event>>(
+  after: History<Event, State>,
+  before: History<Event, State>,
+) {
+  spec open = before.register.requests.filter(request => before.involves(request.subject))
+
+  require after.follows_by_erasures(before)
+
+  claim every position, entry in before.entries {
+    identical(after.entries[position], entry) or any request in open {
+      before.names_at(position, request.subject) and not after.names_at(position, request.subject)
+    }
+  }
+
+  prove every subject: Event.Subject, position: Size {
+    if before.register.subjects.has(subject) and before.names_at(position, subject) {
+      any request in open { request.subject == subject }
+    }
+  }
+}

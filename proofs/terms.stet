@@ -125,3 +125,14 @@ spec fn has_distinct_references<Subject>(requests: [Request<Subject>]) -> Bool {
     every earlier in 0..later { requests[earlier].reference != requests[later].reference }
   }
 }
+
+// Whether this has the names of the holds on each of the first `end` entries that's about someone
+// on the register.
+spec fn History.lists_holds_on_requests(self, holds: Map<Size, List<Text>>, end: Int) -> Bool {
+  every position, entry in @entries {
+    if position < end and entry.involves(@register.subjects) {
+      holds.get(position) is some(names)
+        and every name: Text { names.has(name) == @is_held_by(name, position) }
+    }
+  }
+}
