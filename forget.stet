@@ -71,10 +71,32 @@ pub fn History.new(take empty_views: Map<Text, State>) -> History<Event, State> 
 // someone on the register, the log may get its stand-in or a blank, so store what's at that
 // position and not the event.
 pub fn History.append(edit self, take event: Event) -> ignorable Size {
-  claim result == old @entries.size and @entries.size == result + 1
-  claim identical(@entries[..result], old @entries)
-  claim if every subject in (old event).subjects() { not @register.subjects.has(subject) } {
-    identical(@entries[result], :original(old event))
+  spec before = old self
+  spec whole = Entry<Event>.original(old event)
+
+  claim result == before.entries.size and @entries.size == result + 1
+  claim identical(@entries[..result], before.entries)
+
+  // It's erased for everyone on the register if it can be, and otherwise stored whole.
+  claim if before.erases_on_arrival(whole) {
+    identical(some(@entries[result]), whole.offered(@register.subjects))
+  } else {
+    identical(@entries[result], whole)
+  }
+
+  // One that's held, or about nobody on the register, is stored whole.
+  claim if not whole.involves(@register.subjects) or before.is_held_on_arrival(whole) {
+    identical(@entries[result], whole)
+  }
+
+  // What takes its place names nobody on the register, and nobody new.
+  claim identical(@entries[result], whole)
+    or @entries[result].is_anonymous(whole, @register.subjects)
+
+  // Each protected total is what the whole event gives.
+  claim every name, was in before.views {
+    advanced(was, whole) is some(full)
+      and are_same_totals(full.protected_totals(), @views[name].protected_totals())
   }
 
   entry: Entry<Event> = :original(event)

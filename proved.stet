@@ -7,7 +7,9 @@ pub module
 // claims.
 must only panic explicitly
 
-import ./forget { Erasable, History, Receipt, Redaction, Refusal, SnapshotPastEnd, View }
+import ./forget {
+  Erasable, History, Receipt, Redaction, Refusal, Settlement, SnapshotPastEnd, View,
+}
 
 // A history that was saved can always be restored, into any views, and loses no event, hold,
 // snapshot or request.
@@ -116,6 +118,12 @@ pub fn append_and_hold<Event: Erasable, State: View<Event>>(
 pub fn erase_readings(edit history: History<Reading, Latest>, subjects: [Int]) -> Receipt
     fails Refusal {
   history.erase(subjects)
+}
+
+// The same goes for appending and settling.
+pub fn settle_readings(edit history: History<Reading, Latest>, late: Reading) -> Settlement {
+  history.append(late)
+  history.settle()
 }
 
 pub data Reading { people: List<Int>, value: F64 }

@@ -49,6 +49,8 @@ pub fn History.to_saved(self) -> Saved<Event> {
   }
 
   snapshot_positions = @snapshots.map(snapshot => snapshot.position)
+
+  // allow(slow-guard): The test takes linear time, as copying the register does.
   Saved { entries: @entries, snapshot_positions, holds: @holds, register: @to_register() }
 }
 
