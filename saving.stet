@@ -148,7 +148,7 @@ pub fn History.restore(
   wanted = Set.of(snapshot_positions)
   var history = History<Event, State>.new(empty_views)
   history.holds = holds
-  history.record_register(register) catch _ { panic("a saved register is consistent") }
+  history.record_register(register) catch _ { never }  // A saved register is consistent.
   for index, entry in take entries {
     invariant identical(history.entries, given.entries[..index])
     invariant every position: Size {
