@@ -1,5 +1,5 @@
 # forget
-A Stet package that erases people from an event log, and from the views and snapshots that were derived from it. Every event keeps its position, and an erasure that would alter a total that you've protected is refused.
+A Stet package that erases people from an event log, and from the views and snapshots that were derived from it. Every event keeps its position, and an erasure that would alter a total that you've protected is refused. A register of requests keeps people forgotten when an event comes late or a backup is restored.
 
 Add it to a project with `stet add PATH/TO/forget acme/forget`, using any scope in place of `acme`.
 
@@ -55,19 +55,67 @@ fn main() {
   }
 
   Console.print("{history.views["shop"].emails} {history.views["shop"].revenue}")
+  handle_request(edit history)  // This is in the next section.
 }
 ```
-It prints:
+It begins by printing:
 ```
 blanked [0], replaced [1]
 [] 1200
 ```
 demo/main.stet is a longer program, with two kinds of view, a hold and a refusal.
 
+## A request from start to end
+`erase` remembers nobody. To make forgetting last, record a request and settle it.
+
+```stet
+fn handle_request(edit history: History<Event, Shop>) {
+  history.append(:signed_up(8, "bob@example.com"))
+  payment = history.append(:paid(8, 500))
+  history.hold_events("audit", payment, payment + 1)
+
+  history.record_request("R1", 8)  // This erases nothing yet.
+  settle_and_print(edit history)
+  _ = history.release_hold("audit")
+  settle_and_print(edit history)
+
+  // A late event is erased as it arrives. So store what the log holds, not the event that you gave.
+  position = history.append(:paid(8, 300))
+  if history.entries[position] is :stand_in(:paid(none, cents)) {
+    Console.print("store an anonymous payment of {cents}")
+  }
+
+  // Withdrawing removes the id and brings nothing back, but later events are stored whole.
+  for request in history.requests() {
+    if request.state is :done { _ = history.withdraw_request(request.reference) }
+  }
+}
+
+fn settle_and_print(edit history: History<Event, Shop>) {
+  for report in history.settle().requests {
+    outcome = match report.outcome {
+      :done => "done"
+      :held(events) => "{events}"
+      :refused(refusal) => "{refusal}"
+    }
+
+    Console.print("{report.reference} erased {report.erased}: {outcome}")
+  }
+}
+```
+It prints:
+```
+R1 erased [2]: [event 3 is held for audit]
+R1 erased [3]: done
+store an anonymous payment of 300
+```
+
+**The register keeps ids.** A request's reference and its subject's id stay there, and in whatever you save, even when it's done. They go only when you withdraw it, which also ends its protection.
+
 ## A History's calls
 | Call | What it does |
 |-|-|
-| `append(event)` | Adds an event, updates the views, and returns the event's position. |
+| `append(event)` | Adds an event, updates the views, and returns the event's position. One about someone on the register is erased as it arrives. |
 | `erase(subjects)` | Erases them from every event that isn't held, rebuilds the views and snapshots, and returns a receipt. |
 | `preview(subjects)` | Gives the same receipt or refusal, and erases nothing. |
 | `events_about(subjects)`, `snapshots_about(subjects)` | Return the positions of what involves them. A snapshot does if an event before it does. |
@@ -75,7 +123,12 @@ demo/main.stet is a longer program, with two kinds of view, a hold and a refusal
 | `release_hold(name)`, `holds_on(position)` | Release the holds with a name, and list those on an event. |
 | `take_snapshot()`, `drop_snapshot(position)` | Keep the views as they are now, and let them go. |
 | `views_at(position)` | Returns the views after that many events. |
-| `to_saved()`, `History.restore(empty_views, saved)` | Go to and from plain data, which can be written as JSON or bytes if your events can. |
+| `to_saved()`, `History.restore(empty_views, saved)` | Go to and from plain data, which can be written as JSON or bytes if your events can. It includes the register, which is empty if an earlier version saved it. |
+| `record_request(reference, subject)` | Records a request, unless it's already there. Fails with `ReferenceTaken` if the reference is another subject's. |
+| `requests()` | Lists the requests in the order recorded. Each is `:open` while any event involves its subject, and otherwise `:done`. |
+| `withdraw_request(reference)` | Removes a request, and returns whether there was one. |
+| `settle()` | Erases the subjects of the open requests, and returns a settlement. Those who are refused don't stop the rest. |
+| `to_register()`, `record_register(register)` | Take the register out as plain data, for JSON or bytes, and record one's requests after those already there. If any is refused, none is recorded, and `ReferenceTaken` names the first. |
 
 You can read `entries`, `views`, `snapshots` and `holds` as fields.
 
@@ -83,12 +136,22 @@ A **receipt** lists the events that were `blanked` and `replaced`, the `rebuilt_
 
 A **refusal** is `:alters_totals`, which names each total with its value before and after, or `:bad_stand_in`, if a stand-in still names a chosen subject or names someone new. Totals are compared at each rebuilt snapshot as well as at the end of the log.
 
+A **settlement** lists the `rebuilt_snapshots`, and its `requests` has a report for each one that was open. A report gives the `reference`, the positions `erased` for its subject, and an `outcome`: `:done`, `:held` with all of their remaining events, or `:refused` with what erasing them alone would now get. It gives no id or content, and can be written as JSON or bytes. But a refusal names your totals and their values, so don't name a total after a subject.
+
+Settling tries everyone together, and halves any group that's refused. It repeats that with those who are left, until nobody else can be erased. So if two subjects can only be erased together, and a third is refused, the two may be parted and refused too. You can still `erase` them together.
+
+A **late event** is one that's appended about subjects on the register, open or done. It's erased for all of them together. But it's stored whole, which leaves their requests open, if a hold already covers it, its stand-in is bad, or a protected total would differ from what the whole event gives.
+
 ## What's left to you
 - The package believes `subjects` and `without`. It can't see a name in a field that they overlook.
 - The history is in memory, and the package does no I/O. After an erasure, overwrite the events and snapshots that the receipt lists, and every view, wherever you've stored them, including backups. Delete your copies of dropped snapshots too. Freed memory isn't wiped.
 - Don't go by `changed_views` to choose which views to overwrite. It compares them with `==` at the end of the log, so it misses one that held the subject only for a while, or whose Map or Set only changed its order. If any event was erased, it also lists every view that holds a NaN.
 - When you read a receipt back, a list that's missing counts as empty. So `{}` reads as a complete receipt, and so does an unrelated object unless you use `json.decode_strict`.
-- A forgotten subject isn't remembered, so new events about them are accepted.
+- After an `append`, store `history.entries[position]`, and not the event that you gave, which may have been erased.
+- After settling, overwrite each report's `erased` positions whatever its outcome, the rebuilt snapshots, and every view.
+- Nothing settles by itself. Call `settle` after you record requests or release a hold, and now and then for late events that were stored whole.
+- An old backup has an old register. So store `to_register()` apart from your backups, and after a restore, give it to `record_register` and settle. That only adds requests, so withdraw again any that were withdrawn since the backup.
+- A plain `erase` records no request, so new events about its subjects are stored whole unless they have one.
 
 An erasure reads the whole log once, and replays it from the last snapshot before the first erased event. In test/large.stet, with a million events, 20 snapshots and 10,000 held subjects, erasing 50,000 subjects takes about a tenth of a second. Holds on ranges add little to that. But each call of `release_hold` reads all the holds, and `holds_on` all the ranges. And an event makes a new stand-in for each of its chosen subjects, so erasing thousands from one event takes quadratic time.
 

@@ -14,4 +14,7 @@ stet accept
 stet release
 
 test "$(out/main)" = "blanked [0], replaced [1]
-[] 1200"
+[] 1200
+R1 erased [2]: [event 3 is held for audit]
+R1 erased [3]: done
+store an anonymous payment of 300"
