@@ -117,7 +117,9 @@ fn History.erase_all_possible(edit self, group: [Event.Subject]) -> Map<Event.Su
 
     refused = @erase_by_halves(waiting)
     if refused.size == waiting.size { return Map.of_pairs(refused) }
-    waiting = refused.map(((subject, _)) => subject)
+
+    // Turning around frees a whole chain of subjects who each wait for the next, and not just one.
+    waiting = refused.map(((subject, _)) => subject).reversed()
   }
 
   Map()

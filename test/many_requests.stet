@@ -4,19 +4,32 @@ import forget { Erasable, History, Redaction, View }
 const customer_count = 10_000
 const snapshot_count = 20
 const asking_count = 1_000
+const chain_size = 300
 const voucher_holders: List<Int> = [100, 500, 900]
 
-type Event = paid(customer: Int?, cents: Int) | voucher(customer: Int, cents: Int)
+type Event =
+  | paid(customer: Int?, cents: Int)
+  | voucher(customer: Int, cents: Int)
+  // It's blanked for the friend, and its stand-in is bad for whoever referred them.
+  | referred(by: Int, friend: Int)
 
 Event is Erasable {
   Subject = Int
 
   fn subjects(self) -> List<Int> {
-    if self is :paid(some(customer), _) | :voucher(customer, _) { [customer] } else { [] }
+    match self {
+      :paid(some(customer), _) | :voucher(customer, _) => [customer]
+      :paid(none, _) => []
+      :referred(by, friend) => [by, friend]
+    }
   }
 
-  fn without(self, _customer: Int) -> Redaction<Event> {
-    if self is :paid(_, cents) { :stand_in(:paid(none, cents)) } else { :blank }
+  fn without(self, customer: Int) -> Redaction<Event> {
+    match self {
+      :paid(_, cents) => :stand_in(:paid(none, cents))
+      :referred(by, _) if customer == by => :stand_in(self)
+      :referred(_, _) | :voucher(_, _) => :blank
+    }
   }
 }
 
@@ -24,9 +37,7 @@ data Sales { revenue: Int = 0, spent_by: Map<Int, Int> = Map() }
 
 Sales is View<Event> {
   fn apply(edit self, event: Event) {
-    @revenue += match event {
-      :paid(_, cents) | :voucher(_, cents) => cents
-    }
+    if event is :paid(_, cents) | :voucher(_, cents) { @revenue += cents }
 
     if event is :paid(some(customer), cents) { @spent_by.get_or_insert(customer, 0) += cents }
   }
@@ -80,6 +91,21 @@ fn check_settling() {
   confirm(settling * 5 < one_by_one, "settling takes less than a fifth of the time")
 }
 
+// Each customer can be erased only with or after their friend, and one with a voucher can't be.
+fn time_referrals(friend_offset: Int) -> Duration {
+  var history = history_of(10_000)
+  for customer in 1..chain_size - 1 {
+    history.append(:referred(customer, customer + friend_offset))
+  }
+
+  history.append(:voucher(chain_size, 500))
+  for customer in 0..=chain_size { history.record_request("R{customer}", customer) }
+  time("settle a chain of referrals, with friends at {friend_offset}", () => {
+    done_count = history.settle().requests.count(report => report.outcome is :done)
+    confirm(done_count == chain_size, "everyone in the chain was done")
+  })
+}
+
 fn time_appends(request_count: Int) -> Duration {
   var history = history_of(0)
   for index in 0..request_count { history.record_request("R{index}", customer_count + index) }
@@ -106,6 +132,10 @@ fn is_comparable(small: Duration, large: Duration) -> Bool { large < small * 5 +
 
 fn main() {
   check_settling()
+  confirm(
+    is_comparable(time_referrals(-1), time_referrals(1)),
+    "a chain settles in either direction",
+  )
   confirm(
     is_comparable(time_appends(0), time_appends(100_000)),
     "appending doesn't read the register",
