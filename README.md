@@ -155,6 +155,10 @@ A **late event** is one that's appended about subjects on the register, open or 
 
 An erasure reads the whole log once, and replays it from the last snapshot before the first erased event. In test/large.stet, with a million events, 20 snapshots and 10,000 held subjects, erasing 50,000 subjects takes about a tenth of a second. Holds on ranges add little to that. But each call of `release_hold` reads all the holds, and `holds_on` all the ranges. And an event makes a new stand-in for each of its chosen subjects, so erasing thousands from one event takes quadratic time.
 
+Settling takes one erasure if nobody is refused. Each subject who is refused alone adds up to two attempts for each halving, even if someone else's erasure then frees them. In test/many_requests.stet, a thousand requests with three refusals settle in about a fifteenth of the time that erasing them one by one takes. If nearly all are refused, settling takes about four times as long as that would.
+
+Appending never replays the log. An event about nobody on the register costs one hash lookup for each of its subjects. A late event also reads the range holds and copies the views, which takes about 0.1 ms for a Map of 50,000 customers. `requests` reads the whole log, and `withdraw_request` the whole register, so withdrawing 50,000 one by one takes about 4 s.
+
 ## Calls that can stop your program
 Three calls panic on a bad argument, so check one that comes from outside.
 
@@ -164,12 +168,12 @@ Three calls panic on a bad argument, so check one that comes from outside.
 | `holds_on(position)` | `position < history.entries.size` |
 | `views_at(position)` | `position <= history.entries.size` |
 
-Those numbers are `Size`s, so one that's negative or over `Size.largest()`, such as `Int.max_value()`, panics too. So does building a `RangeHold` that's empty or backward.
+Those numbers are `Size`s, so one that's negative or over `Size.largest()`, such as `Int.max_value()`, panics too. So does building a `RangeHold` that's empty or backward, or a `Saved` whose register gives one reference to two subjects.
 
-A panic in your own `subjects`, `without`, `apply` or `protected_totals`, such as a total that overflows, stops the call that ran it. So does running out of memory. The package's own indexes, lookups and sums are proved never to panic.
+A panic in your own `subjects`, `without`, `apply` or `protected_totals`, such as a total that overflows, stops the call that ran it, and appending a late event runs all four. Running out of memory stops a call too. The package's own indexes, lookups and sums are proved never to panic.
 
 ## What's proved
-These are proved for calls that return, whatever your events' and views' functions compute. That general proof takes each value to be equal to itself, which a NaN isn't, so an erasure is also proved for one event and view that hold floats. No proof covers a view with an `equals` of its own. "Involves" always goes by what your `subjects` says.
+These are proved for calls that return, whatever your events' and views' functions compute. That general proof takes each value to be equal to itself, which a NaN isn't, so erasing, settling and appending are also proved for one event and view that hold floats. No proof covers a view with an `equals` of its own. "Involves" always goes by what your `subjects` says.
 
 **Erasing**
 - After a complete erasure, no event or snapshot involves a chosen subject. A receipt is incomplete only if some event still does, and those are all held.
@@ -188,17 +192,35 @@ These are proved for calls that return, whatever your events' and views' functio
 Totals and stand-ins come from your code, so they're checked on every erasure. What's proved of them is that the check stops every bad one, and no good one.
 
 **Holds, views and saving**
-- A new history has no events, snapshots or holds.
+- A new history has no events, snapshots, holds or requests.
 - Any stretch of the log can be held, even an empty one.
 - Placing a hold, or releasing a name, leaves all the other holds in force. No other call changes the holds, and none changes a held event.
 - Every view and snapshot is always just what replaying the retained events into your empty views gives.
-- `restore` accepts whatever `to_saved` returns, and gives back the same events, holds and snapshot positions. It refuses only a snapshot that's past the end of the log.
+- `restore` accepts whatever `to_saved` returns, and gives back the same events, holds, snapshot positions and requests. It refuses only a snapshot that's past the end of the log.
+
+**The register**
+- A request stays, in its place in the order, until it's withdrawn. Only `record_request` and `record_register` add one, and neither they nor withdrawing change an event.
+- Recording is refused just when the reference is another subject's, and names it. A request that's repeated or refused changes nothing. A register is recorded whole and in order, or else not at all, and then its first taken reference is named.
+- Withdrawing says whether there was a request, and leaves neither its reference nor, unless they have another, its subject's id in the register.
+- A request is listed as done exactly when no event or snapshot involves its subject.
+
+**Settling**
+- If the subjects of the open requests can all be erased together, the log becomes just what that erasure gives.
+- Settling moves no event, changes none that's held or about nobody on the register, and leaves every protected total as it was, at the end of the log and in each snapshot. An event changes only if one of its subjects on the register loses all of their unheld events.
+- Each request that was open has a report, in order, with just the positions that involved its subject and no longer do. The snapshots that are listed are just those after a changed event.
+- Each outcome is true of the history as the call leaves it. Done means that no event involves the subject. Held lists just their remaining events, which are all held, with the holds on each. Refused gives the bad stand-in or the altered totals that stop their erasure alone.
+
+**Late events**
+- An appended event about someone on the register becomes just the stand-in or blank that your `without` gave, which names nobody on the register, unless it's held, the stand-in is bad or a protected total would differ. Any other event is stored whole.
+- Appending changes no earlier event, and leaves each protected total as the whole event would.
 
 The claims are beside the code. Those that span several calls are in proved.stet, which isn't meant to be imported.
 
 ## What's only tested
-- Writing a saved history or a receipt as JSON, or a saved history as bytes, and reading it back. The proof of saving stops at the plain data.
+- Writing a saved history, a register, a receipt or a settlement as JSON or bytes and reading it back, and opening a history that an earlier version saved. The proof of saving stops at the plain data.
 - The order of the lists of holds, views and altered totals, and that they have no repeats.
-- The wording of a refusal, and the figures in a `SnapshotPastEnd`.
+- The wording of a refusal or a `ReferenceTaken`, and the figures in a `SnapshotPastEnd`.
+- That settling twice in a row erases nothing the second time.
+- The speed of settling and appending.
 
-The tests also compare the package with a plain model over generated steps, erase from a million events, time erasures under 50,000 holds, and release the example above in a project of its own.
+The tests also compare the package with a plain model over generated steps, erase from a million events, time erasing and settling under 50,000 holds, and release the examples above in a project of its own.
