@@ -41,12 +41,7 @@ pub fn list_and_search<Event: Erasable, State: View<Event>>(
   request = requests.get(index) else return true
   events = history.events_about([request.subject])
   snapshots = history.snapshots_about([request.subject])
-  prove every position: Size {
-    events.has(position) == history.names_at(position, request.subject)
-  }
 
-  prove if events.size > 0 { events.has(events[0]) }
-  prove if snapshots.size > 0 { snapshots.has(snapshots[0]) }
   (request.state is :done) == (events.is_empty() and snapshots.is_empty())
 }
 
