@@ -68,25 +68,7 @@ pub fn History.settle(edit self) -> Settlement {
   prove every subject: Event.Subject { everyone.has(subject) == subjects.has(subject) }
   requests = @report_requests(was_open, refusals, proof_only(before))
   first_erased = requests.filter_map(report => report.erased.first()).min()
-  prove every report in requests {
-    every position in report.erased {
-      position < @entries.size and not identical(@entries[position], before.entries[position])
-    }
-  }
-
-  proof changes_are_for_open_requests(self, before)
-  prove every position, entry in before.entries {
-    identical(@entries[position], entry) or any report in requests { report.erased.has(position) }
-  }
-
-  prove every report in requests {
-    every position in report.erased { first_erased is some(first) and first <= position }
-  }
-
-  prove if first_erased is some(first) {
-    any report in requests { report.erased.has(first) }
-  }
-
+  proof first_erased_is_first_change(self, before, requests, first_erased)
   rebuilt_snapshots = if first_erased is some(first) { @snapshots_after(first) } else { [] }
   Settlement { requests, rebuilt_snapshots }
 }

@@ -59,3 +59,46 @@ proof fn changes_are_for_open_requests<Event: Erasable, State: View<Event>>(
     }
   }
 }
+
+// The least position in the reports is that of the first event that settling changed.
+proof fn first_erased_is_first_change<Event: Erasable, State: View<Event>>(
+  after: History<Event, State>,
+  before: History<Event, State>,
+  reports: [RequestReport],
+  first_erased: Size?,
+) {
+  spec open = before.register.requests.filter(request => before.involves(request.subject))
+
+  require after.follows_by_erasures(before) and reports.size == open.size
+  require every index, request in open { after.is_true_report(reports[index], request, before) }
+  require first_erased == reports.filter_map(report => report.erased.first()).min()
+
+  claim if first_erased is some(first) {
+    first < after.entries.size and not identical(after.entries[first], before.entries[first])
+  }
+
+  claim every position, entry in before.entries {
+    identical(after.entries[position], entry) or (first_erased is some(first) and first <= position)
+  }
+
+  prove every report in reports {
+    every position in report.erased {
+      position < after.entries.size
+        and not identical(after.entries[position], before.entries[position])
+    }
+  }
+
+  changes_are_for_open_requests(after, before)
+  prove every position, entry in before.entries {
+    identical(after.entries[position], entry)
+      or any report in reports { report.erased.has(position) }
+  }
+
+  prove every report in reports {
+    every position in report.erased { first_erased is some(first) and first <= position }
+  }
+
+  prove if first_erased is some(first) {
+    any report in reports { report.erased.has(first) }
+  }
+}
