@@ -152,6 +152,7 @@ A **late event** is one that's appended about subjects on the register, open or 
 - Nothing settles by itself. Call `settle` after you record requests or release a hold, and now and then for late events that were stored whole.
 - An old backup has an old register. So store `to_register()` apart from your backups, and after a restore, give it to `record_register` and settle. That only adds requests, so withdraw again any that were withdrawn since the backup.
 - A plain `erase` records no request, so new events about its subjects are stored whole unless they have one.
+- An earlier version of this package refuses the bytes that this one saves, and drops the register from its JSON.
 
 An erasure reads the whole log once, and replays it from the last snapshot before the first erased event. In test/large.stet, with a million events, 20 snapshots and 10,000 held subjects, erasing 50,000 subjects takes about a tenth of a second. Holds on ranges add little to that. But each call of `release_hold` reads all the holds, and `holds_on` all the ranges. And an event makes a new stand-in for each of its chosen subjects, so erasing thousands from one event takes quadratic time.
 
