@@ -81,24 +81,5 @@ proof fn first_erased_is_first_change<Event: Erasable, State: View<Event>>(
     identical(after.entries[position], entry) or (first_erased is some(first) and first <= position)
   }
 
-  prove every report in reports {
-    every position in report.erased {
-      position < after.entries.size
-        and not identical(after.entries[position], before.entries[position])
-    }
-  }
-
   changes_are_for_open_requests(after, before)
-  prove every position, entry in before.entries {
-    identical(after.entries[position], entry)
-      or any report in reports { report.erased.has(position) }
-  }
-
-  prove every report in reports {
-    every position in report.erased { first_erased is some(first) and first <= position }
-  }
-
-  prove if first_erased is some(first) {
-    any report in reports { report.erased.has(first) }
-  }
 }
