@@ -1,8 +1,9 @@
 # Notes
 
 ## Open questions about the spec
-- **May a settling report name a total that's named after a subject?** The report gives no subject's id, but it does give each refusal, and a refusal names its totals (rule 3). We give the refusal as it is, so a program that puts an id in a total's name will find it in the report.
-- **Should settling search for subjects who can only be erased together?** It tries everyone together, and then halves. So beside a troublesome third, two whose vouchers cancel out may be parted, and each is then truly refused alone. Finding every such group could take a replay for each combination.
+- **May a correction name someone whom the event didn't?** We refuse it. A plain erasure remembers nobody, so anyone new may be someone whose erasure was completed (rule 1), and README.md promises that no call adds a subject to an event. So a payment that was put down to the wrong customer can be taken from them, but not given to the right one.
+- **May a held event be corrected?** We refuse it until the holds are released (rule 5). Events needn't have `==`, so that goes even for a repeat of a correction that was made before the hold.
+- **May an erased event be corrected?** A stand-in may, since it can still hold someone else's mistake, and it stays marked as a stand-in. A blank may not, since there's no event there to correct.
 
 ## Settled questions
 The owner has accepted each of these.
@@ -13,6 +14,8 @@ The owner has accepted each of these.
 - A receipt lists the views that `==` finds changed at the end of the log.
 - A stored receipt's missing lists are read as empty, so `{}` is a complete receipt.
 - A receipt doesn't list a hold on a subject who has no events. Their erasure is complete, though the hold keeps their id until it's released.
+- A settling report gives each refusal as it is, so a total that's named after a subject puts their id in the report.
+- Settling doesn't search for subjects who can only be erased together. Beside a troublesome third they may be parted, and each is then refused alone.
 
 ## Rules that must always hold
 1. Once my erasure is completed, no event or snapshot involves me.
@@ -28,6 +31,9 @@ The owner has accepted each of these.
 11. My request stays until it's withdrawn, even across saving and restoring, and it's called done exactly when no event or snapshot involves me.
 12. After settling, my request is open only because of a hold or a true refusal of my own erasure, never just because someone else's was refused.
 13. Neither settling nor erasing on arrival moves an event, changes one that's held or about nobody on the register, or alters a protected total.
+14. After a correction, every view and snapshot is just what the corrected log gives.
+15. A correction moves no event, changes no other event, and alters no protected total.
+16. A correction that's refused changes nothing.
 
 ## Other rules
 - A protected total that a view leaves out counts as 0, so one may appear or vanish only if it's 0.
@@ -47,3 +53,5 @@ The owner has accepted each of these.
 - A subject who has both held events and a refusal is reported as refused.
 - A register that's given to a history is recorded whole or not at all. It may repeat a request, but is refused if it gives one reference to two subjects.
 - A saved history with no register opens with an empty one. One whose register gives a reference to two subjects can't be read.
+- A corrected event isn't a late event. If its subject has an open request, it's stored whole and waits for settling.
+- A correction that takes a subject out of their last event leaves their requests done.
