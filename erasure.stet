@@ -98,11 +98,22 @@ pub fn History.erase(edit self, subjects: [Event.Subject]) -> Receipt fails Refu
   claim if succeeds and not result.lists_any_erased() { result.changed_views.is_empty() }
 
   Plan { replacements, rebuilt, receipt } = @plan(Set.of(subjects))
+  @carry_out(replacements, rebuilt)
+  receipt
+}
+
+fn History.carry_out(
+  edit self,
+  replacements: Map<Size, Entry<Event>>,
+  take rebuilt: Rebuilt<State>,
+) {
+  proved require every position, _ in replacements { position < @entries.size }
+  proved require @is_rebuild(replacements, rebuilt)
+
   replace_entries(edit @entries, replacements)
   @snapshots.truncate(@snapshots.size - rebuilt.snapshots.size)
   @snapshots.append(take rebuilt.snapshots)
   @views = take rebuilt.views
-  receipt
 }
 
 fn replace_entries<Event: Erasable>(
