@@ -7,7 +7,7 @@ import bytes { Bytes }
 import json { Json }
 
 part events, views, snapshots, totals, holds, sweep, erasure, receipts, refusals, saving
-part requests, settling, settled, arrivals
+part requests, settling, settled, arrivals, corrections
 part proofs/terms, proofs/lemmas
 
 // A log of events, with the views that are derived from it. Positions count from 0, and an event
@@ -37,11 +37,13 @@ pub type History<Event: Erasable, State: View<Event>> {
         and every subject in @entries[position].subjects() { was.subjects().has(subject) }
     }
   }
-  claim every pub method except [append, erase, settle] { identical(@entries, old @entries) }
+  claim every pub method except [append, erase, settle, correct] {
+    identical(@entries, old @entries)
+  }
   claim every pub method except [hold_subject, hold_events, release_hold] {
     identical(@holds, old @holds)
   }
-  claim every pub method except [take_snapshot, drop_snapshot, erase, settle] {
+  claim every pub method except [take_snapshot, drop_snapshot, erase, settle, correct] {
     identical(@snapshots, old @snapshots)
   }
   // A request stays until it's withdrawn, and none is recorded unasked.

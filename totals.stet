@@ -2,7 +2,8 @@
 
 part of forget
 
-// A protected total that an erasure would have altered, after the first `position` events.
+// A protected total that an erasure or a correction would have altered, after the first `position`
+// events.
 pub data AlteredTotal { view: Text, total: Text, position: Size, before: Int, after: Int }
 
 AlteredTotal is Shown {

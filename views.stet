@@ -7,7 +7,7 @@ pub trait View<Event>: Owned + Copy + Equal {
   // Brings the view up to date with the next event. It's given stand-ins too, but never a blank.
   apply(edit self, event: Event) uses nothing
 
-  // The totals that no erasure may alter, by name. One that's left out counts as 0.
+  // The totals that no erasure or correction may alter, by name. One that's left out counts as 0.
   protected_totals(self) -> Map<Text, Int> uses nothing
 }
 
