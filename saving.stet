@@ -32,6 +32,7 @@ pub HeldEvent is Json, Bytes
 pub Settlement is Json, Bytes
 pub Refusal is Json, Bytes
 pub AlteredTotal is Json, Bytes
+pub Correction is Json, Bytes
 
 pub data SnapshotPastEnd { position: Size, log_size: Size }
 

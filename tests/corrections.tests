@@ -1,12 +1,16 @@
 // Corrections, in a shop whose events have details that can be mistyped.
+import bytes { Bytes }
 import forget {
-  AlteredTotal, Correction, CorrectionRefusal, Erasable, HeldEvent, History, Redaction, View,
+  AlteredTotal, Correction, CorrectionRefusal, Erasable, HeldEvent, History, Redaction, Saved, View,
 }
+import json { Json }
 
 type Event =
   | signed_up(customer: Int, email: Text)
   | paid(customer: Int?, cents: Int, memo: Text)
   | referred(customers: List<Int>)
+
+Event is Json, Bytes
 
 Event is Erasable {
   Subject = Int
@@ -87,6 +91,27 @@ test "a mistyped address is put right in the log, the view and the snapshot" {
   expect history.snapshots[0].views["emails"] == :emails(["ann@example.com"])
   expect history.entries == [:original(corrected), :original(:paid(7, 1200, ""))]
   expect history.views["books"] == :books(1200)
+}
+
+test "a corrected history is saved without the mistake, corrected again and erased" {
+  var history = history_of([mistyped, :paid(7, 1200, "")], snapshots: [2])
+  _ = history.correct(0, corrected)
+  saved = json.encode(history.to_saved())
+  expect not saved.contains("nan@example.com")
+  expect not bytes.encode(history.to_saved()).contains("nan@example.com")
+
+  history = History.restore(empty_views(), json.decode<Saved<Event>>(saved))
+  expect history.correct(0, corrected) == report([2], [])
+  receipt = history.erase([7])
+  expect receipt.blanked == [0] and receipt.replaced == [1] and receipt.is_complete()
+}
+
+test "a report can be saved, and gives only positions and the names of views" {
+  var history = history_of([mistyped], snapshots: [1])
+  correction = history.correct(0, corrected)
+  text = `{"rebuilt_snapshots":[1],"changed_views":["emails"]}`
+  expect json.encode(correction) == text and json.decode<Correction>(text) == correction
+  expect bytes.try_decode<Correction>(bytes.encode(correction)) == correction
 }
 
 test "only the snapshots after the corrected event are rebuilt" {
