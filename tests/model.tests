@@ -1,13 +1,14 @@
 // Compares a History with a plain model that's written from the spec. The model keeps no views, and
 // replays its whole log whenever it needs one.
 import forget {
-  AlteredTotal, HeldEvent, History, ListedRequest, Receipt, ReferenceTaken, Refusal, Register,
-  Request, RequestOutcome, RequestReport, Settlement,
+  AlteredTotal, Correction, CorrectionRefusal, HeldEvent, History, ListedRequest, Receipt,
+  ReferenceTaken, Refusal, Register, Request, RequestOutcome, RequestReport, Settlement,
 }
 import ./shop { Event, Person, Report, empty_views, history_of }
 
 // These are small so that positions coincide, and amounts cancel out.
 type Position = Int where 0 <= it <= 7
+type FormPosition = Int where -1 <= it <= 12
 type Cents = i16 where -1 <= it <= 1
 type Case = audit | lawsuit
 type Reference = r1 | r2 | r3 | r4
@@ -26,6 +27,7 @@ type Step =
   | record_register(List<(Reference, Person)>)
   | withdraw(Reference)
   | settle
+  | correct(FormPosition, Event)
 
 type ModelHold { name: Text, subject: Person?, positions: List<Int> }
 
@@ -37,6 +39,7 @@ type Model {
 }
 
 type Outcome = done(Receipt) | refused(Refusal)
+type CorrectionOutcome = done(Correction) | refused(CorrectionRefusal)
 
 fn Model.views_at(self, end: Size) -> Map<Text, Report> {
   var views = empty_views()
@@ -55,6 +58,25 @@ fn Model.revenue_at(self, end: Size) -> Int {
   } else {
     0
   })
+}
+
+fn Model.first_altered(self, after: Model) -> AlteredTotal? {
+  for position in @snapshots + [@log.size] {
+    (was, now) = (@revenue_at(position), after.revenue_at(position))
+    altered = AlteredTotal { view: "sales", total: "revenue", position, before: was, after: now }
+    if was != now { return altered }
+  }
+
+  none
+}
+
+fn Model.changed_views(self, after: Model) -> List<Text> {
+  var names = List<Text>()
+  for name, view in @views_at(@log.size) {
+    if view != after.views_at(@log.size)[name] { names.push(name) }
+  }
+
+  names
 }
 
 fn Model.holds_on(self, position: Size, people: [Person]) -> List<Text> {
@@ -96,19 +118,13 @@ fn Model.erase(edit self, chosen: [Person]) -> Outcome {
     listed.push(position)
   }
 
-  for position in @snapshots + [@log.size] {
-    (was, now) = (@revenue_at(position), after.revenue_at(position))
-    altered = AlteredTotal { view: "sales", total: "revenue", position, before: was, after: now }
-    if was != now { return :refused(:alters_totals([altered])) }
-  }
+  if @first_altered(after) is some(altered) { return :refused(:alters_totals([altered])) }
 
   erased = receipt.blanked + receipt.replaced
   receipt.rebuilt_snapshots = @snapshots.filter(end => erased.any(position => position < end))
   receipt.held_snapshots =
     @snapshots.filter(end => receipt.held_events.any(held => held.position < end))
-  for name, view in @views_at(@log.size) {
-    if view != after.views_at(@log.size)[name] { receipt.changed_views.push(name) }
-  }
+  receipt.changed_views = @changed_views(after)
 
   self = after
   :done(receipt)
@@ -194,6 +210,24 @@ fn Model.outcome_for(self, person: Person) -> RequestOutcome {
   }
 }
 
+fn Model.correct(edit self, position: Int, event: Event) -> CorrectionOutcome {
+  slot = @log.get(position) else return :refused(:outside_log(position))
+  holds = @holds_on(position, slot?.subjects() else [])
+  if holds.size > 0 { return :refused(:held(HeldEvent { position, holds })) }
+  if slot is none { return :refused(:blanked(position)) }
+  if event.subjects().any(person => not @events_about(person).has(position)) {
+    return :refused(:adds_subject(position))
+  }
+
+  var after = copy self
+  after.log[position] = event
+  if @first_altered(after) is some(altered) { return :refused(:alters_totals([altered])) }
+
+  changed_views = @changed_views(after)
+  self = after
+  :done(Correction { rebuilt_snapshots: @snapshots.filter(end => position < end), changed_views })
+}
+
 fn taken_reference(record: fn() fails ReferenceTaken) -> Text? {
   record() catch taken { return taken.reference }
   none
@@ -255,6 +289,25 @@ fn take_step(edit history: History<Event, Report>, edit model: Model, step: Step
       refused = settlement.requests.filter(report => report.outcome is :refused(_))
       expect settlement == model.settle(left_out: refused.map(report => report.reference))
     }
+    :correct(position, event) => {
+      outcome: CorrectionOutcome = :done(history.correct(position, event)) catch refusal {
+        :refused(refusal)
+      }
+
+      expect outcome == model.correct(position, event)
+    }
+  }
+}
+
+fn compare(history: History<Event, Report>, model: Model) {
+  expect history.entries.map(entry => copy entry.event()) == model.log
+  expect history.requests() == model.listed()
+  expect history.views == model.views_at(model.log.size)
+  expect history.views_at(model.log.size / 2) == model.views_at(model.log.size / 2)
+  expect history.snapshots.map(snapshot => snapshot.position) == model.snapshots
+  expect history.snapshots.all(snapshot => snapshot.views == model.views_at(snapshot.position))
+  for position, slot in model.log {
+    expect history.holds_on(position) == model.holds_on(position, slot?.subjects() else [])
   }
 }
 
@@ -262,14 +315,28 @@ test "a history agrees with the model after every step" (steps: List<Step>) {
   var history = history_of([]), model = Model {}
   for step in steps {
     take_step(edit history, edit model, step)
-    expect history.entries.map(entry => copy entry.event()) == model.log
-    expect history.requests() == model.listed()
-    expect history.views == model.views_at(model.log.size)
-    expect history.views_at(model.log.size / 2) == model.views_at(model.log.size / 2)
-    expect history.snapshots.map(snapshot => snapshot.position) == model.snapshots
-    expect history.snapshots.all(snapshot => snapshot.views == model.views_at(snapshot.position))
-    for position, slot in model.log {
-      expect history.holds_on(position) == model.holds_on(position, slot?.subjects() else [])
-    }
+    compare(history, model)
+  }
+}
+
+type FewEvents = List<Event> where it.size <= 6
+type FewSteps = List<Step> where it.size <= 6
+
+// A random correction seldom fits the event at its position, so this tries one at all of them.
+test "a correction at any position agrees with the model" (
+  events: FewEvents,
+  steps: FewSteps,
+  corrected: Event,
+) {
+  var history = history_of([]), model = Model {}
+  for position, event in events {
+    if position % 2 == 0 { take_step(edit history, edit model, :take_snapshot) }
+    take_step(edit history, edit model, :append(event))
+  }
+
+  for step in steps { take_step(edit history, edit model, step) }
+  for position in 0..model.log.size {
+    take_step(edit history, edit model, :correct(position, corrected))
+    compare(history, model)
   }
 }
