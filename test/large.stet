@@ -1,5 +1,5 @@
-// Erases one customer, and then half of them, from a million events. Prints how long each part
-// took.
+// Erases one customer, and then half of them, from a million events, and corrects an early event.
+// Prints how long each part took.
 import forget { Erasable, History, Redaction, View }
 
 const event_count = 1_000_000
@@ -72,6 +72,12 @@ fn main() {
   sales = history.views["sales"]
   confirm(sales.revenue == event_count * cents, "the revenue is the same")
   confirm(sales.spent_by.size == half.size - 1 + held_customer_count, "the view forgot the rest")
+
+  // This is the first payment of the first customer who is neither held nor erased.
+  position = half.size
+  correction = timed("correct", () => history.correct(position, Payment { customer: none, cents }))
+  confirm(correction.rebuilt_snapshots.size == snapshot_count - 2, "two snapshots came before it")
+  confirm(correction.changed_views == ["sales"], "the correction changed the view")
 
   again = timed("restore", () => History<Payment, Sales>.restore(empty_views(), history.to_saved()))
   confirm(again.snapshots == history.snapshots, "the rebuilt snapshots match a full replay")
