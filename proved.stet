@@ -8,7 +8,8 @@ pub module
 must only panic explicitly
 
 import ./forget {
-  Erasable, History, Receipt, Redaction, Refusal, Settlement, SnapshotPastEnd, View,
+  Correction, CorrectionRefusal, Erasable, History, Receipt, Redaction, Refusal, Settlement,
+  SnapshotPastEnd, View,
 }
 
 // A history that was saved can always be restored, into any views, and loses no event, hold,
@@ -78,6 +79,39 @@ pub fn erase_again<Event: Erasable, State: View<Event>>(
   proof_only(identical(history.entries, erased))
 }
 
+// A correction is safe to repeat too.
+pub fn correct_again<Event: Erasable, State: View<Event>>(
+  edit history: History<Event, State>,
+  position: Int,
+  event: Event,
+) -> ProofOnly<Bool> fails CorrectionRefusal {
+  claim if succeeds { result }
+
+  _ = history.correct(position, event)
+  spec corrected = history.entries
+  prove identical(history.corrected_log(position, event), corrected)
+  _ = history.correct(position, event) catch _ { return proof_only(false) }
+  proof_only(identical(history.entries, corrected))
+}
+
+// No correction brings back those whose erasure was complete.
+pub fn erase_and_correct<Event: Erasable, State: View<Event>>(
+  edit history: History<Event, State>,
+  subjects: [Event.Subject],
+  position: Int,
+  event: Event,
+) -> Receipt fails Refusal {
+  claim if succeeds and result.is_complete() {
+    every at: Size {
+      not history.events_about(subjects).has(at) and not history.snapshots_about(subjects).has(at)
+    }
+  }
+
+  receipt = history.erase(subjects)
+  _ = history.correct(position, event) catch _ {}
+  receipt
+}
+
 // A preview gives the receipt or the refusal that the erasure then does.
 pub fn preview_and_erase<Event: Erasable, State: View<Event>>(
   edit history: History<Event, State>,
@@ -119,6 +153,15 @@ pub fn erase_readings(edit history: History<Reading, Latest>, subjects: [Int]) -
 pub fn settle_readings(edit history: History<Reading, Latest>, late: Reading) -> Settlement {
   history.append(late)
   history.settle()
+}
+
+// And for a correction.
+pub fn correct_reading(
+  edit history: History<Reading, Latest>,
+  position: Int,
+  reading: Reading,
+) -> Correction fails CorrectionRefusal {
+  history.correct(position, reading)
 }
 
 pub data Reading { people: List<Int>, value: F64 }
