@@ -1,5 +1,5 @@
 # forget
-A Stet package that erases people from an event log, and from the views and snapshots that were derived from it. Every event keeps its position, and an erasure that would alter a total that you've protected is refused. A register of requests keeps people forgotten when an event comes late or a backup is restored.
+A Stet package that erases people from an event log, and from the views and snapshots that were derived from it. Every event keeps its position, and an erasure that would alter a total that you've protected is refused. A register of requests keeps people forgotten when an event comes late or a backup is restored. A mistake in one event can be corrected without erasing anyone.
 
 Add it to a project with `stet add PATH/TO/forget acme/forget`, using any scope in place of `acme`.
 
@@ -55,7 +55,10 @@ fn main() {
   }
 
   Console.print("{history.views["shop"].emails} {history.views["shop"].revenue}")
-  handle_request(edit history)  // This is in the next section.
+
+  // These are in the next two sections.
+  handle_request(edit history)
+  correct_address(edit history)
 }
 ```
 It begins by printing:
@@ -112,14 +115,51 @@ store an anonymous payment of 300
 
 **The register keeps ids.** A request's reference and its subject's id stay there, and in whatever you save, even when it's done. They go only when you withdraw it, which also ends its protection.
 
+## Correcting a mistake
+`correct` puts an event in place of the one at a position, so that the history keeps no copy of the mistake.
+
+```stet
+fn correct_address(edit history: History<Event, Shop>) {
+  position = history.append(:signed_up(9, "act@example.com"))
+  history.take_snapshot()
+
+  correction = history.correct(position, :signed_up(9, "cat@example.com"))
+  Console.print("rebuilt {correction.rebuilt_snapshots}, changed {correction.changed_views}")
+  Console.print("{history.views["shop"].emails}")
+
+  _ = history.correct(-1, :signed_up(9, "cat@example.com")) catch refusal {
+    Console.print("{refusal}")  // Nothing has changed.
+  }
+}
+```
+It prints:
+```
+rebuilt [6], changed ["shop"]
+["cat@example.com"]
+position -1 is outside the log
+```
+
+The report is a `Correction`, which lists the `rebuilt_snapshots` and the `changed_views` as a receipt does. It gives no id or content, and can be written as JSON or bytes. A correction is safe to repeat.
+
+One that can't be made changes nothing, and fails with a `CorrectionRefusal`, which is the first of these that applies:
+
+| Refusal | Reason |
+|-|-|
+| `:outside_log(position)` | The position is negative, or past the last event. |
+| `:held(event)` | The event is under a hold. This gives its `position` and its `holds`, as a receipt does. Correct it once they're released. |
+| `:blanked(position)` | An erasure left no event there. A stand-in can be corrected, and is still marked as a stand-in. |
+| `:adds_subject(position)` | The corrected event names someone whom the one in the log doesn't, which could bring back someone who was erased. A correction may drop a subject, but then no correction can put them back. |
+| `:alters_totals(totals)` | A protected total would be altered. Totals are compared and named as they are for an erasure. |
+
 ## A History's calls
 | Call | What it does |
 |-|-|
 | `append(event)` | Adds an event, updates the views, and returns the event's position. One about someone on the register is erased as it arrives. |
 | `erase(subjects)` | Erases them from every event that isn't held, rebuilds the views and snapshots, and returns a receipt. |
 | `preview(subjects)` | Gives the same receipt or refusal, and erases nothing. |
+| `correct(position, event)` | Puts the event in place of the one that's there, rebuilds the views and the later snapshots, and returns a report. |
 | `events_about(subjects)`, `snapshots_about(subjects)` | Return the positions of what involves them. A snapshot does if an event before it does. |
-| `hold_subject(name, subject)`, `hold_events(name, start, end)` | Keep a subject's events, or those from `start` up to but not including `end`, from being erased. An empty range places no hold. For one with no end, give `Size.largest()`. |
+| `hold_subject(name, subject)`, `hold_events(name, start, end)` | Keep a subject's events, or those from `start` up to but not including `end`, from being erased or corrected. An empty range places no hold. For one with no end, give `Size.largest()`. |
 | `release_hold(name)`, `holds_on(position)` | Release the holds with a name, and list those on an event. |
 | `take_snapshot()`, `drop_snapshot(position)` | Keep the views as they are now, and let them go. |
 | `views_at(position)` | Returns the views after that many events. |
@@ -149,12 +189,15 @@ A **late event** is one that's appended about subjects on the register, open or 
 - When you read a receipt back, a list that's missing counts as empty. So `{}` reads as a complete receipt, and so does an unrelated object unless you use `json.decode_strict`.
 - After an `append`, store `history.entries[position]`, and not the event that you gave, which may have been erased.
 - After settling, overwrite each report's `erased` positions whatever its outcome, the rebuilt snapshots, and every view.
+- After a correction, overwrite that event, the rebuilt snapshots and every view, as you would after an erasure. Nothing remembers a correction, so make it again if you restore an older backup.
 - Nothing settles by itself. Call `settle` after you record requests or release a hold, and now and then for late events that were stored whole.
 - An old backup has an old register. So store `to_register()` apart from your backups, and after a restore, give it to `record_register` and settle. That only adds requests, so withdraw again any that were withdrawn since the backup.
 - A plain `erase` records no request, so new events about its subjects are stored whole unless they have one.
 - An earlier version of this package refuses the bytes that this one saves, and drops the register from its JSON.
 
 An erasure reads the whole log once, and replays it from the last snapshot before the first erased event. In test/large.stet, with a million events, 20 snapshots and 10,000 held subjects, erasing 50,000 subjects takes about a tenth of a second. Holds on ranges add little to that. But each call of `release_hold` reads all the holds, and `holds_on` all the ranges. And an event makes a new stand-in for each of its chosen subjects, so erasing thousands from one event takes quadratic time.
+
+A correction replays the log from the last snapshot before its event, and reads the range holds once. In test/large.stet that takes about 20 ms.
 
 Settling takes one erasure if nobody is refused. Each subject who is refused alone adds up to two attempts for each halving, even if someone else's erasure then frees them. In test/many_requests.stet, a thousand requests with three refusals settle in about a fifteenth of the time that erasing them one by one takes. If nearly all are refused, settling takes about four times as long as that would.
 
@@ -174,7 +217,7 @@ Those numbers are `Size`s, so one that's negative or over `Size.largest()`, such
 A panic in your own `subjects`, `without`, `apply` or `protected_totals`, such as a total that overflows, stops the call that ran it, and appending a late event runs all four. Running out of memory stops a call too. The package's own indexes, lookups and sums are proved never to panic.
 
 ## What's proved
-These are proved for calls that return, whatever your events' and views' functions compute. That general proof takes each value to be equal to itself, which a NaN isn't, so erasing, settling and appending are also proved for one event and view that hold floats. No proof covers a view with an `equals` of its own. "Involves" always goes by what your `subjects` says.
+These are proved for calls that return, whatever your events' and views' functions compute. That general proof takes each value to be equal to itself, which a NaN isn't, so erasing, settling, appending and correcting are also proved for one event and view that hold floats. No proof covers a view with an `equals` of its own. "Involves" always goes by what your `subjects` says.
 
 **Erasing**
 - After a complete erasure, no event or snapshot involves a chosen subject. A receipt is incomplete only if some event still does, and those are all held.
@@ -215,13 +258,21 @@ Totals and stand-ins come from your code, so they're checked on every erasure. W
 - An appended event about someone on the register becomes just the stand-in or blank that your `without` gave, which names nobody on the register, unless it's held, the stand-in is bad or a protected total would differ. Any other event is stored whole.
 - Appending changes no earlier event, and leaves each protected total as the whole event would.
 
+**Correcting**
+- A correction puts just your event at its position, and then every view and snapshot is just what the corrected log gives.
+- It moves no event or snapshot, changes no other event, and leaves every protected total as it was, at the end of the log and in each snapshot. As in an erasure, the totals are checked on every call.
+- It never changes a held event, or brings back someone whose erasure was complete.
+- It's refused just when one of the five reasons above is true, and then it changes nothing. The refusal is the first that applies, with the right position, holds or totals.
+- The report lists exactly the snapshots after the event, in order, and the views that `==` finds changed at the end of the log.
+- A correction that succeeded can be repeated at once, and then changes no event.
+
 The claims are beside the code. Those that span several calls are in proved.stet, which isn't meant to be imported.
 
 ## What's only tested
-- Writing a saved history, a register, a receipt or a settlement as JSON or bytes and reading it back, and opening a history that an earlier version saved. The proof of saving stops at the plain data.
+- Writing a saved history, a register, a receipt, a settlement or a correction's report as JSON or bytes and reading it back, and opening a history that an earlier version saved. The proof of saving stops at the plain data.
 - The order of the lists of holds, views and altered totals, and that they have no repeats.
 - The wording of a refusal or a `ReferenceTaken`, and the figures in a `SnapshotPastEnd`.
 - That settling twice in a row erases nothing the second time.
 - The speed of settling and appending.
 
-The tests also compare the package with a plain model over generated steps, erase from a million events, time erasing and settling under 50,000 holds, and release the examples above in a project of its own.
+The tests also compare the package with a plain model over generated steps, erase and correct in a million events, time erasing and settling under 50,000 holds, and release the examples above in a project of its own.

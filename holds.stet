@@ -1,5 +1,6 @@
-// A hold keeps events from being erased, as a lawsuit or an audit may require. It also covers
-// events that are appended later. Several holds can share a name, and are then released together.
+// A hold keeps events from being erased or corrected, as a lawsuit or an audit may require. It also
+// covers events that are appended later. Several holds can share a name, and are then released
+// together.
 
 part of forget
 

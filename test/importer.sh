@@ -13,8 +13,11 @@ awk '/^```/ { is_code = ($0 == "```stet"); next } is_code' "$package/README.md" 
 stet accept
 stet release
 
-test "$(out/main)" = "blanked [0], replaced [1]
+test "$(out/main)" = 'blanked [0], replaced [1]
 [] 1200
 R1 erased [2]: [event 3 is held for audit]
 R1 erased [3]: done
-store an anonymous payment of 300"
+store an anonymous payment of 300
+rebuilt [6], changed ["shop"]
+["cat@example.com"]
+position -1 is outside the log'
