@@ -217,52 +217,53 @@ Those numbers are `Size`s, so one that's negative or over `Size.largest()`, such
 A panic in your own `subjects`, `without`, `apply` or `protected_totals`, such as a total that overflows, stops the call that ran it, and appending a late event runs all four. Running out of memory stops a call too. The package's own indexes, lookups and sums are proved never to panic.
 
 ## What's proved
-These are proved for calls that return, whatever your events' and views' functions compute. That general proof takes each value to be equal to itself, which a NaN isn't, so erasing, settling, appending and correcting are also proved for one event and view that hold floats. No proof covers a view with an `equals` of its own. "Involves" always goes by what your `subjects` says.
+The rules below are proved for every call that returns, whatever your events' and views' functions compute. They have three limits:
+- An event "involves" just those whom your `subjects` lists. No proof sees a name anywhere else in it, even in a stand-in or a corrected event.
+- Totals and stand-ins come from your code, so they're checked on every call that could spoil one. What's proved is that the check stops every bad one, and no good one.
+- No proof covers a view with an `equals` of its own. NaNs are covered only for one sample event and view, in erasing, settling, appending and correcting.
 
 **Erasing**
 - After a complete erasure, no event or snapshot involves a chosen subject. A receipt is incomplete only if some event still does, and those are all held.
 - Each erased event becomes just the stand-in or the blank that your `without` gave. A stand-in is asked only about chosen subjects whom it still names.
 - No call adds a subject to an event that's in the log, so an erasure never brings back someone who was erased earlier.
 - An erasure moves no event or snapshot, and changes no event that's held or isn't about a chosen subject.
-- An erasure leaves every protected total as it was, at the end of the log and in each snapshot.
+- An erasure leaves every protected total as it was, at the end of the log and in each snapshot. Totals at other positions, as `views_at` gives them, may change.
 - The receipt lists exactly the events that were blanked, replaced and held, the holds on each, the snapshots that come after an erased or a held event, and the views that `==` finds changed at the end of the log. If no event was erased, it lists no view.
 - Each list of positions, in a receipt or from a search, is in order and has no repeats.
 - A preview gives the receipt or the refusal that the erasure would. An erasure that succeeded can be repeated at once, and then changes no event.
 
 **Refusing**
 - An erasure is refused only if a stand-in is bad or a protected total would be altered, and then it changes nothing.
-- The refusal names the first bad stand-in. If there's none, it names exactly the totals, of all the views, that differ at the earliest place where any does, with their values before and after.
-
-Totals and stand-ins come from your code, so they're checked on every erasure. What's proved of them is that the check stops every bad one, and no good one.
+- The refusal names the first bad stand-in. If there's none, it gives the earliest place where a total would change, and every total that would change there, with its values before and after.
 
 **Holds, views and saving**
 - A new history has no events, snapshots, holds or requests.
 - Any stretch of the log can be held, even an empty one.
 - Placing a hold, or releasing a name, leaves all the other holds in force. No other call changes the holds, and none changes a held event.
 - Every view and snapshot is always just what replaying the retained events into your empty views gives.
-- `restore` accepts whatever `to_saved` returns, and gives back the same events, holds, snapshot positions and requests. It refuses only a snapshot that's past the end of the log.
+- `restore` accepts whatever `to_saved` returns, and gives back the same events, holds, snapshot positions and requests. It refuses only a snapshot that's past the end of the log. A hold that was placed after a backup isn't in it, so place it again before you erase or settle.
 
 **The register**
 - A request stays, in its place in the order, until it's withdrawn. Only `record_request` and `record_register` add one, and neither they nor withdrawing change an event.
 - Recording is refused just when the reference is another subject's, and names it. A request that's repeated or refused changes nothing. A register is recorded whole and in order, or else not at all, and then its first taken reference is named.
-- Withdrawing says whether there was a request, and leaves neither its reference nor, unless they have another, its subject's id in the register.
+- Withdrawing says whether there was a request, and removes its reference from the register. Its subject's id goes too, unless they have another request.
 - A request is listed as done exactly when no event or snapshot involves its subject.
 
 **Settling**
-- If the subjects of the open requests can all be erased together, the log becomes just what that erasure gives.
+- If the subjects of the open requests can all be erased together, the log becomes just what that erasure gives. If they can't, the rules below still hold, but it's only tested that each erased event becomes what your `without` gave.
 - Settling moves no event, changes none that's held or about nobody on the register, and leaves every protected total as it was, at the end of the log and in each snapshot. An event changes only if one of its subjects on the register loses all of their unheld events.
 - Each request that was open has a report, in order, with just the positions that involved its subject and no longer do. The snapshots that are listed are just those after a changed event.
 - Each outcome is true of the history as the call leaves it. Done means that no event involves the subject. Held lists just their remaining events, which are all held, with the holds on each. Refused gives the bad stand-in or the altered totals that stop their erasure alone.
 
 **Late events**
-- An appended event about someone on the register becomes just the stand-in or blank that your `without` gave, which names nobody on the register, unless it's held, the stand-in is bad or a protected total would differ. Any other event is stored whole.
+- An appended event is stored whole if it's about nobody on the register, it's held, its stand-in is bad or a protected total would differ. Otherwise it becomes just the stand-in or blank that your `without` gave, which names nobody on the register.
 - Appending changes no earlier event, and leaves each protected total as the whole event would.
 
 **Correcting**
 - A correction puts just your event at its position, and then every view and snapshot is just what the corrected log gives.
-- It moves no event or snapshot, changes no other event, and leaves every protected total as it was, at the end of the log and in each snapshot. As in an erasure, the totals are checked on every call.
-- It never changes a held event, or brings back someone whose erasure was complete.
-- It's refused just when one of the five reasons above is true, and then it changes nothing. The refusal is the first that applies, with the right position, holds or totals.
+- It moves no event or snapshot, changes no other event, and leaves every protected total as it was, at the end of the log and in each snapshot.
+- It never changes a held event, or makes an event involve someone whose erasure was complete.
+- It's refused just when one of the five reasons under "Correcting a mistake" is true, and then it changes nothing. The refusal is the first that applies, with the right position, holds or totals.
 - The report lists exactly the snapshots after the event, in order, and the views that `==` finds changed at the end of the log.
 - A correction that succeeded can be repeated at once, and then changes no event.
 
@@ -272,7 +273,7 @@ The claims are beside the code. Those that span several calls are in proved.stet
 - Writing a saved history, a register, a receipt, a settlement or a correction's report as JSON or bytes and reading it back, and opening a history that an earlier version saved. The proof of saving stops at the plain data.
 - The order of the lists of holds, views and altered totals, and that they have no repeats.
 - The wording of a refusal or a `ReferenceTaken`, and the figures in a `SnapshotPastEnd`.
-- That settling twice in a row erases nothing the second time.
-- The speed of settling and appending.
+- That settling twice in a row erases nothing the second time. This can fail when two subjects can only be erased together (see REVIEWS.md).
+- The speed of settling and appending. Settling can take minutes when hundreds of subjects each wait for another's erasure (see REVIEWS.md).
 
 The tests also compare the package with a plain model over generated steps, erase and correct in a million events, time erasing and settling under 50,000 holds, and release the examples above in a project of its own.
