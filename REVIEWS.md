@@ -33,3 +33,28 @@ I saw each of these. None breaks a stated rule, but each could hurt a user.
 7. **Late events are slow beside a large view.** With README.md's list of emails holding a million addresses, each took 16 ms, so 10,000 would take over two minutes. README.md's only figure is 0.1 ms.
 8. **An event with many subjects is slow to erase from.** Erasing 10,000 of a newsletter's 20,000 recipients took 1.4 s, and 25,000 of 50,000 took 9 s. README.md says that it's quadratic.
 9. **Going back to an earlier version loses the register without warning,** if the history is saved as JSON. README.md says so.
+
+## 2027-01-08, at 1063d4a
+I found one more bug, in saving. The code hasn't changed since the review above, so its two are still open.
+
+I looked where that review didn't, from projects that import the package. I changed an event's type between two releases, and upgraded from two earlier versions of the package. I released ten kinds of subject id, including records, variants, optionals and UUIDs. I also tried events and views that share `Frozen` data, 200 tasks on one history, a history with no views, hand-edited JSON, events that depend on earlier ones, backups from before a withdrawal, 100,000 snapshots, overlapping holds and a thousand lasting refusals.
+
+### Bug
+**A history that's saved as JSON is restored with wrong amounts after an event's record gets a new version.**
+- Input: a shop with `type Event = signed_up(customer: Int) | paid(Payment)`, `Event is Json { is_saved = true }` and `data Payment { customer: Int?, amount: u32 }`, in dollars. Its protected revenue is the sum of the amounts.
+  1. Accept and release it. Append a payment by 7 of 12, and keep `json.encode(history.to_saved())`.
+  2. Change to cents as `stet doc HOW.migrate` shows: `amount` becomes an Int, and Payment gets `version = 2` and an `upgrade` that multiplies by 100. Accept and release again.
+  3. Read the kept text with `json.decode<Saved<Event>>`, as the package's tests do, and restore it.
+- Right answer: revenue is 1200, or else the change or the file is refused. The shop marked its events as saved and said how to convert them. In the same release, the same old event reads as 1200 by itself, with `json.decode<Event>`.
+- What it did: revenue was 12, so an old payment is worth a hundredth of what was paid. `stet check`, `stet accept` and `stet release` all passed, and warned only about going back to the last release. The new release's saved histories have no version in them either, so old and new amounts can't be told apart later.
+- With bytes, or with `json.decode_saved`, `stet check` refuses the same change. It says to put `is_saved = true` on the outermost saved type, which is the package's own `Saved`. A shop that wrapped `Saved` in its own `is_saved` record from the start got 1200 in both formats, but README.md doesn't say to do that.
+
+### For the owner to decide
+I saw each of these. None breaks a stated rule, but each could hurt a user.
+1. **Erasing a late event can lose revenue that a later event would have counted.** Say that an order is blanked, and counts toward revenue when a later event ships it. With R1 recorded for 7, append 7's order of 500 and then its shipment: revenue is 0, and R1 is done. If R1 is recorded after those two events, it's refused, since revenue would go from 500 to 0. A plain `erase` between the two loses the 500 too. Should README.md warn that a stand-in has to keep whatever later events need?
+2. **README.md's steps for a backup, taken in order, erase someone who withdrew their request.** Back up sign-up 7 with R1 open, and then withdraw R1. Restore, give the newer register, settle and withdraw again: the sign-up is blanked. And if R1 has since been reused for 8, the whole newer register is refused. Should the steps withdraw first?
+3. **They don't say to repeat corrections before settling, either.** Back up a referral that names 8 and, by mistake, 9. Correct it to name only 8, and record a request for 9. After restoring and settling, 8's referral is blanked, and repeating the correction is refused as `:blanked`.
+4. **Lasting refusals are paid for at every settling.** With a million events and 1,000 requests that are each refused for a voucher, settling took 88 s, and 93 s when repeated with nothing changed. With one new, harmless request it took 171 s. Trying the thousand one by one took 34 s. That's near README.md's "about four times", but it also says to settle after recording requests, and now and then.
+5. **An erasure can change the past totals within a stretch that's held for an audit.** The log is: voucher for 7 of 500, payment by 8 of 100, voucher for 7 of -500. Hold the payment, and erase 7. Revenue in `views_at(2)` goes from 600 to 100. README.md says that totals between snapshots may change.
+6. **Restoring doesn't notice a damaged file that's still valid JSON.** With 1200 changed to 1300, it opens with the wrong revenue, since no total is saved. With the name `register` misspelled, `json.decode` opens it with no requests.
+7. **What README.md says to store can't be written by itself.** `json.encode(history.entries[position])` doesn't compile, nor does `bytes.encode` of it, or `json.encode` of a snapshot or the holds. An entry compiles inside a record of the program's own.
