@@ -1,9 +1,7 @@
 # Notes
 
 ## Open questions about the spec
-- **May a correction name someone whom the event didn't?** We refuse it. A plain erasure remembers nobody, so anyone new may be someone whose erasure was completed (rule 1), and README.md promises that no call adds a subject to an event. So a payment that was put down to the wrong customer can be taken from them, but not given to the right one.
-- **May a held event be corrected?** We refuse it until the holds are released (rule 5). Events needn't have `==`, so that goes even for a repeat of a correction that was made before the hold.
-- **May an erased event be corrected?** A stand-in may, since it can still hold someone else's mistake, and it stays marked as a stand-in. A blank may not, since there's no event there to correct.
+None.
 
 ## Settled questions
 The owner has accepted each of these.
@@ -16,6 +14,9 @@ The owner has accepted each of these.
 - A receipt doesn't list a hold on a subject who has no events. Their erasure is complete, though the hold keeps their id until it's released.
 - A settling report gives each refusal as it is, so a total that's named after a subject puts their id in the report.
 - Settling doesn't search for subjects who can only be erased together. Beside a troublesome third they may be parted, and each is then refused alone.
+- A correction that names someone whom the event didn't is refused, since they may have been erased. So a payment can be taken from the wrong customer, but not given to the right one.
+- A held event can't be corrected until its holds are released, even to repeat an earlier correction.
+- A stand-in may be corrected, and stays marked as a stand-in. A blank may not.
 
 ## Rules that must always hold
 1. Once my erasure is completed, no event or snapshot involves me.
