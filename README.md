@@ -170,7 +170,7 @@ One that can't be made changes nothing, and fails with a `CorrectionRefusal`, wh
 | `settle()` | Erases the subjects of the open requests, and returns a settlement. Those who are refused don't stop the rest. |
 | `to_register()`, `record_register(register)` | Take the register out as plain data, for JSON or bytes, and record one's requests after those already there. If any is refused, none is recorded, and `ReferenceTaken` names the first. |
 
-You can read `entries`, `views`, `snapshots` and `holds` as fields.
+You can read `entries`, `views`, `snapshots` and `holds` as fields. An entry, a snapshot and the holds can each be written as JSON or bytes, if your events, views or ids can.
 
 A **receipt** lists the events that were `blanked` and `replaced`, the `rebuilt_snapshots`, the `changed_views`, and the `held_events` and `held_snapshots` that still involve a subject. It gives positions and your names for views and holds, but no subject or content, so you can keep it. If it isn't `is_complete()`, erase again after the holds are released.
 
@@ -270,7 +270,7 @@ The rules below are proved for every call that returns, whatever your events' an
 The claims are beside the code. Those that span several calls are in proved.stet, which isn't meant to be imported.
 
 ## What's only tested
-- Writing a saved history, a register, a receipt, a settlement or a correction's report as JSON or bytes and reading it back, and opening a history that an earlier version saved. The proof of saving stops at the plain data.
+- Writing a saved history, an entry, a snapshot, the holds, a register, a receipt, a settlement or a correction's report as JSON or bytes and reading it back, and opening a history that an earlier version saved. The proof of saving stops at the plain data.
 - The order of the lists of holds, views and altered totals, and that they have no repeats.
 - The wording of a refusal or a `ReferenceTaken`, and the figures in a `SnapshotPastEnd`.
 - That settling twice in a row erases nothing the second time. This can fail when two subjects can only be erased together (see REVIEWS.md).

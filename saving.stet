@@ -27,6 +27,12 @@ pub Saved<Event: Json + Erasable of Json> is Json
 pub Saved<Event: Bytes<For> + Erasable of Bytes<For>> is Bytes
 pub Register<Subject: Json + Key + Owned + Copy> is Json
 pub Register<Subject: Bytes<For> + Key + Owned + Copy> is Bytes
+pub Entry<Event: Json + Erasable> is Json
+pub Entry<Event: Bytes<For> + Erasable> is Bytes
+pub Snapshot<State: Json> is Json
+pub Snapshot<State: Bytes<For>> is Bytes
+pub Holds<Subject: Json + Key> is Json
+pub Holds<Subject: Bytes<For> + Key> is Bytes
 pub Receipt is Json, Bytes
 pub HeldEvent is Json, Bytes
 pub Settlement is Json, Bytes
