@@ -35,6 +35,7 @@ The owner has accepted each of these.
 14. After a correction, every view and snapshot is just what the corrected log gives.
 15. A correction moves no event, changes no other event, and alters no protected total.
 16. A correction that's refused changes nothing.
+17. A history that's restored by a later release has the amounts that were saved, converted just as the program says.
 
 ## Other rules
 - A protected total that a view leaves out counts as 0, so one may appear or vanish only if it's 0.

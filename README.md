@@ -151,6 +151,19 @@ One that can't be made changes nothing, and fails with a `CorrectionRefusal`, wh
 | `:adds_subject(position)` | The corrected event names someone whom the one in the log doesn't, which could bring back someone who was erased. A correction may drop a subject, but then no correction can put them back. |
 | `:alters_totals(totals)` | A protected total would be altered. Totals are compared and named as they are for an erasure. |
 
+## Changing a saved type
+To change an event, an id or a view, give its record a new `version` and an `upgrade`, as `stet doc HOW.migrate` shows. A saved history, a register, an entry, a snapshot and the holds are written with the versions of the records in them, so a later release converts each old value once.
+
+Only the outermost type that's written decides whether there are versions. So from your first release, say `is_saved = true` in:
+- The Json or Bytes line of your events, ids and views, and of any record inside them that has a line, as in `Event is Json, Bytes { is_saved = true }`. Without it, one that you store by itself isn't converted, and `stet check` refuses a new version of a type that has a line for Bytes.
+- The line of any record of your own that you store with one of those five in it. An unmarked record drops the versions of all that it holds.
+
+**What was written without versions is read as the first version.** Earlier versions of this package wrote none in a history or a register, unless it was inside a marked record of yours. If you've already given a record a new version, a file that you wrote after that would be converted a second time, so rewrite those files once, before you change the record again:
+- **JSON:** nothing warns you. Declare `data AsWritten is Json { history: Saved<Event> }`, with no `is_saved`, and read the file's text as one, by putting `{"history":` before it and `}` after. That converts nothing. Then write its `history` by itself. Do the same for a register.
+- **Bytes:** `stet check` refuses this version of the package. With the version that you have, read each file and write it inside a marked record of your own. Then move to this one, and run the `stet accept` with `:lost` that check prints.
+
+Leave files from before the change as they are. But if an earlier version of this package restored one, it didn't convert its events, and whatever was saved from that history mixes old and new values. Go back to the older file, or mend those `entries` in the `Saved` yourself.
+
 ## A History's calls
 | Call | What it does |
 |-|-|
@@ -270,10 +283,10 @@ The rules below are proved for every call that returns, whatever your events' an
 The claims are beside the code. Those that span several calls are in proved.stet, which isn't meant to be imported.
 
 ## What's only tested
-- Writing a saved history, an entry, a snapshot, the holds, a register, a receipt, a settlement or a correction's report as JSON or bytes and reading it back, and opening a history that an earlier version saved. The proof of saving stops at the plain data.
+- Writing a saved history, an entry, a snapshot, the holds, a register, a receipt, a settlement or a correction's report as JSON or bytes and reading it back, opening a history that an earlier version saved, and converting records that have a new version. The proof of saving stops at the plain data.
 - The order of the lists of holds, views and altered totals, and that they have no repeats.
 - The wording of a refusal or a `ReferenceTaken`, and the figures in a `SnapshotPastEnd`.
 - That settling twice in a row erases nothing the second time. This can fail when two subjects can only be erased together (see REVIEWS.md).
 - The speed of settling and appending. Settling can take minutes when hundreds of subjects each wait for another's erasure (see REVIEWS.md).
 
-The tests also compare the package with a plain model over generated steps, erase and correct in a million events, time erasing and settling under 50,000 holds, and release the examples above in a project of its own.
+The tests also compare the package with a plain model over generated steps, erase and correct in a million events, time erasing and settling under 50,000 holds, release the examples above in a project of its own, and take a shop from dollars to cents in another.

@@ -23,16 +23,18 @@ fn Register.is_consistent(self) -> Bool {
   @requests.all(request => subjects.get(request.reference) == request.subject)
 }
 
-pub Saved<Event: Json + Erasable of Json> is Json
-pub Saved<Event: Bytes<For> + Erasable of Bytes<For>> is Bytes
-pub Register<Subject: Json + Key + Owned + Copy> is Json
-pub Register<Subject: Bytes<For> + Key + Owned + Copy> is Bytes
-pub Entry<Event: Json + Erasable> is Json
-pub Entry<Event: Bytes<For> + Erasable> is Bytes
-pub Snapshot<State: Json> is Json
-pub Snapshot<State: Bytes<For>> is Bytes
-pub Holds<Subject: Json + Key> is Json
-pub Holds<Subject: Bytes<For> + Key> is Bytes
+// These hold the program's own types, whose versions are only written and read under `is_saved`.
+pub Saved<Event: Json + Erasable of Json> is Json { is_saved = true }
+pub Saved<Event: Bytes<For> + Erasable of Bytes<For>> is Bytes { is_saved = true }
+pub Register<Subject: Json + Key + Owned + Copy> is Json { is_saved = true }
+pub Register<Subject: Bytes<For> + Key + Owned + Copy> is Bytes { is_saved = true }
+pub Entry<Event: Json + Erasable> is Json { is_saved = true }
+pub Entry<Event: Bytes<For> + Erasable> is Bytes { is_saved = true }
+pub Snapshot<State: Json> is Json { is_saved = true }
+pub Snapshot<State: Bytes<For>> is Bytes { is_saved = true }
+pub Holds<Subject: Json + Key> is Json { is_saved = true }
+pub Holds<Subject: Bytes<For> + Key> is Bytes { is_saved = true }
+
 pub Receipt is Json, Bytes
 pub HeldEvent is Json, Bytes
 pub Settlement is Json, Bytes

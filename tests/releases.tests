@@ -55,6 +55,14 @@ test "a history without versions is read as the first, and is converted only onc
   expect revenue(json.decode<Saved<Payment>>(json.encode(saved))) == 1200
 }
 
+data AsWritten is Json { history: Saved<Payment> }
+
+test "a history that's in cents but has no versions is rewritten as README.md says" {
+  text = unversioned.replace("12", "1200")
+  saved = json.decode<AsWritten>(`{"history":` + text + "}").history
+  expect revenue(json.decode<Saved<Payment>>(json.encode(saved))) == 1200
+}
+
 // The payment as the first release had it.
 data OldPayment { customer: CustomerV1?, amount: u16 }
 
