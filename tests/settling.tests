@@ -1,7 +1,7 @@
 import bytes
-import forget { HeldEvent, History, Settlement }
+import forget { HeldEvent, History, Saved, Settlement }
 import json
-import ./customers { Event, Shop, alters_revenue, history_of, listed, report }
+import ./customers { Event, Shop, alters_revenue, empty_views, history_of, listed, report }
 
 // Records R1 for the first customer, R2 for the second, and so on.
 fn record(edit history: History<Event, Shop>, customers: [Int]) {
@@ -79,4 +79,44 @@ test "a report can be saved, and names no subject" {
   expect json.decode<Settlement>(json.encode(settlement)) == settlement
   expect bytes.try_decode<Settlement>(bytes.encode(settlement)) == settlement
   expect not json.encode(settlement).contains("77")
+}
+
+// What the next settling has to report, if nothing changes.
+fn repeated(settlement: Settlement) -> Settlement {
+  open = settlement.requests.filter(given => given.outcome is not :done)
+  requests = open.map(given => report(given.reference, [], given.outcome))
+  Settlement { requests, rebuilt_snapshots: [] }
+}
+
+test "two subjects whose vouchers cancel out aren't refused, and then erased by the next call" {
+  var history = history_of([:voucher(6, 300), :voucher(7, 500), :voucher(8, -500), :signed_up(9)])
+  record(edit history, [6, 7, 8, 9])
+  first = history.settle()
+  outcomes = first.requests.map(given => given.outcome)
+  expect outcomes is [:refused(_), :done, :done, :done]
+    | [:refused(_), :refused(_), :refused(_), :done]
+
+  expect history.settle() == repeated(first)
+  expect history.views["shop"].revenue == 300
+}
+
+test "beside a held subject, settling a restored history erases nothing more" {
+  var history = history_of([
+    :voucher(1, 300),
+    :voucher(2, -300),
+    :voucher(3, -300),
+    :signed_up(4),
+    :voucher(5, 300),
+    :signed_up(6),
+  ])
+
+  history.hold_subject("suit", 1)
+  record(edit history, [1, 2, 3, 4, 5, 6])
+  first = history.settle()
+  expect first.requests.map(given => given.outcome) is [:held(_), _, _, :done, _, :done]
+
+  saved = json.decode<Saved<Event>>(json.encode(history.to_saved()))
+  var restored = History<Event, Shop>.restore(empty_views(), saved)
+  expect restored.settle() == repeated(first) and restored.entries == history.entries
+  expect restored.views["shop"].revenue == 0
 }
