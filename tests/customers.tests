@@ -1,6 +1,8 @@
 // The shop that the register's tests use. Its customers are numbers, and some can't be erased.
 import bytes { Bytes }
-import forget { AlteredTotal, Erasable, History, Redaction, RequestOutcome, RequestReport, View }
+import forget {
+  AlteredTotal, Erasable, History, Redaction, RequestOutcome, RequestReport, Settlement, View,
+}
 import json { Json }
 
 pub type Event =
@@ -69,4 +71,11 @@ pub fn report(reference: Str, erased: [Size], outcome: RequestOutcome) -> Reques
 pub fn alters_revenue(before: Int, after: Int, position: Size) -> RequestOutcome {
   altered = AlteredTotal { view: "shop", total: "revenue", position, before, after }
   :refused(:alters_totals([altered]))
+}
+
+// What the next settling has to report, if nothing changes.
+pub fn repeated(settlement: Settlement) -> Settlement {
+  open = settlement.requests.filter(given => given.outcome is not :done)
+  requests = open.map(given => report(given.reference, [], given.outcome))
+  Settlement { requests, rebuilt_snapshots: [] }
 }

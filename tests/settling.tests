@@ -1,7 +1,9 @@
 import bytes
 import forget { HeldEvent, History, Saved, Settlement }
 import json
-import ./customers { Event, Shop, alters_revenue, empty_views, history_of, listed, report }
+import ./customers {
+  Event, Shop, alters_revenue, empty_views, history_of, listed, repeated, report,
+}
 
 // Records R1 for the first customer, R2 for the second, and so on.
 fn record(edit history: History<Event, Shop>, customers: [Int]) {
@@ -81,13 +83,6 @@ test "a report can be saved, and names no subject" {
   expect not json.encode(settlement).contains("77")
 }
 
-// What the next settling has to report, if nothing changes.
-fn repeated(settlement: Settlement) -> Settlement {
-  open = settlement.requests.filter(given => given.outcome is not :done)
-  requests = open.map(given => report(given.reference, [], given.outcome))
-  Settlement { requests, rebuilt_snapshots: [] }
-}
-
 test "two subjects whose vouchers cancel out aren't refused, and then erased by the next call" {
   var history = history_of([:voucher(6, 300), :voucher(7, 500), :voucher(8, -500), :signed_up(9)])
   record(edit history, [6, 7, 8, 9])
@@ -119,4 +114,25 @@ test "beside a held subject, settling a restored history erases nothing more" {
   var restored = History<Event, Shop>.restore(empty_views(), saved)
   expect restored.settle() == repeated(first) and restored.entries == history.entries
   expect restored.views["shop"].revenue == 0
+}
+
+type Cents = Int where -2 <= it <= 2
+type Customer = Int where 0 <= it < 12
+
+// With so many small amounts, who can be erased depends on how they're grouped.
+test "settling again repeats each outcome, however the vouchers cancel out" (
+  amounts: [Cents; 12],
+  held: [Customer; 2],
+  asking_first: Customer,
+) {
+  var history = history_of([])
+  for customer, cents in amounts { history.append(:voucher(customer, cents)) }
+  for customer in held { history.hold_subject("suit", customer) }
+  record(edit history, List.filled_by(12, index => (asking_first + 5 * index) % 12))
+
+  first = history.settle()
+  saved = history.to_saved()
+  var restored = History<Event, Shop>.restore(empty_views(), saved)
+  expect history.settle() == repeated(first) and history.to_saved() == saved
+  expect restored.settle() == repeated(first) and restored.to_saved() == saved
 }

@@ -1,6 +1,6 @@
 // The register, with events that several subjects share, so that one's erasure affects another's.
 import forget { AlteredTotal, Erasable, HeldEvent, History, Redaction, RequestReport, View }
-import ./customers { report }
+import ./customers { repeated, report }
 
 type Diner = ann | bob | cat | dan | eve
 type Cents = Int where -1 <= it <= 1
@@ -138,4 +138,22 @@ test "every report is true of the history that settling leaves" (
   var together = copy before
   _ = together.erase(open) catch _ { return }
   expect history.entries == together.entries
+}
+
+// Erasing a shared bill changes whose events come first, and so how the rest are grouped.
+test "settling again repeats each outcome, whoever shared a bill" (
+  shared: Bills,
+  amounts: [Cents; 5],
+  held: Diner?,
+) {
+  var history = history_of(shared, asking: [])
+  for index, diner in Diner.all {
+    history.append(Bill { diners: [(diner, :blanks)], cents: amounts[index] })
+    history.record_request(diner.name, diner)
+  }
+
+  if held is some(diner) { history.hold_subject("lawsuit", diner) }
+  first = history.settle()
+  saved = history.to_saved()
+  expect history.settle() == repeated(first) and history.to_saved() == saved
 }
