@@ -36,6 +36,7 @@ The owner has accepted each of these.
 15. A correction moves no event, changes no other event, and alters no protected total.
 16. A correction that's refused changes nothing.
 17. A history that's restored by a later release has the amounts that were saved, converted just as the program says.
+18. Settling again, when nothing has changed, erases nothing more.
 
 ## Other rules
 - A protected total that a view leaves out counts as 0, so one may appear or vanish only if it's 0.
@@ -50,7 +51,6 @@ The owner has accepted each of these.
 - Recording a request erases nothing, and repeating it changes nothing. A reference that's taken for another subject is refused and named.
 - References are compared exactly, and any text will do. One that was withdrawn is free again, and goes last if it's recorded anew.
 - A late event about subjects on the register is erased for all of them or for none. It's stored whole if it's held, its stand-in is bad, or a protected total would differ from what the whole event gives.
-- Settling tries the refused again after anyone else is erased, so settling twice in a row erases nothing the second time.
 - Each of a subject's open requests gets the same positions and outcome in a report.
 - A subject who has both held events and a refusal is reported as refused.
 - A register that's given to a history is recorded whole or not at all. It may repeat a request, but is refused if it gives one reference to two subjects.

@@ -191,7 +191,7 @@ A **refusal** is `:alters_totals`, which names each total with its value before 
 
 A **settlement** lists the `rebuilt_snapshots`, and its `requests` has a report for each one that was open. A report gives the `reference`, the positions `erased` for its subject, and an `outcome`: `:done`, `:held` with all of their remaining events, or `:refused` with what erasing them alone would now get. It gives no id or content, and can be written as JSON or bytes. But a refusal names your totals and their values, so don't name a total after a subject.
 
-Settling tries everyone together, and halves any group that's refused. It repeats that with those who are left, until nobody else can be erased. So if two subjects can only be erased together, and a third is refused, the two may be parted and refused too. You can still `erase` them together.
+Settling tries everyone together, and halves any group that's refused. It repeats that with those who are left, until nobody else can be erased. So if two subjects can only be erased together, and a third is refused, the two may be parted and refused too. You can still `erase` them together. If nothing has changed since a settling, the next erases nothing and gives each open request the same outcome, even after saving and restoring.
 
 A **late event** is one that's appended about subjects on the register, open or done. It's erased for all of them together. But it's stored whole, which leaves their requests open, if a hold already covers it, its stand-in is bad, or a protected total would differ from what the whole event gives.
 
@@ -286,7 +286,7 @@ The claims are beside the code. Those that span several calls are in proved.stet
 - Writing a saved history, an entry, a snapshot, the holds, a register, a receipt, a settlement or a correction's report as JSON or bytes and reading it back, opening a history that an earlier version saved, and converting records that have a new version. The proof of saving stops at the plain data.
 - The order of the lists of holds, views and altered totals, and that they have no repeats.
 - The wording of a refusal or a `ReferenceTaken`, and the figures in a `SnapshotPastEnd`.
-- That settling twice in a row erases nothing the second time. This can fail when two subjects can only be erased together (see REVIEWS.md).
+- That settling twice in a row erases nothing the second time.
 - The speed of settling and appending. Settling can take minutes when hundreds of subjects each wait for another's erasure (see REVIEWS.md).
 
 The tests also compare the package with a plain model over generated steps, erase and correct in a million events, time erasing and settling under 50,000 holds, release the examples above in a project of its own, and take a shop from dollars to cents in another.

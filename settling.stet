@@ -59,57 +59,46 @@ pub fn History.settle(edit self) -> Settlement {
   }
 
   was_open = @open_positions()
-  subjects = was_open.keys()
-  prove every subject: Event.Subject {
-    subjects.has(subject) == (before.register.subjects.has(subject) and before.involves(subject))
-  }
-
-  refusals = @erase_all_possible(subjects)
-  prove every subject: Event.Subject { everyone.has(subject) == subjects.has(subject) }
-  requests = @report_requests(was_open, refusals, proof_only(before))
+  holds = @holds_on_requests()
+  (still_open, refusals) = @erase_all_possible(was_open, holds)
+  requests = @report_requests(was_open, still_open, refusals, holds, proof_only(before))
   first_erased = requests.filter_map(report => report.erased.first()).min()
   proof first_erased_is_first_change(self, before, requests, first_erased)
   rebuilt_snapshots = if first_erased is some(first) { @snapshots_after(first) } else { [] }
   Settlement { requests, rebuilt_snapshots }
 }
 
-// Returns those who are left, each with the refusal that erasing them alone would now get.
-fn History.erase_all_possible(edit self, group: [Event.Subject]) -> Map<Event.Subject, Refusal> {
-  spec before = old self
-  proved require every subject in group { @register.subjects.has(subject) }
-  claim @follows_by_erasures(before) and @has_totals_of(before)
-  claim before.refuses(group) or @follows_by_erasing(group, before)
-  claim every subject in group { result.has(subject) or @is_cleared(subject) }
-  claim every subject, refusal in result { @refuses_alone(subject, refusal) }
-
+// Returns the positions that are still open, and the refusal that erasing each subject alone would
+// now get, unless all their events are held.
+fn History.erase_all_possible(
+  edit self,
+  was_open: Map<Event.Subject, List<Size>>,
+  holds: Map<Size, List<Text>>,
+) -> (Map<Event.Subject, List<Size>>, Map<Event.Subject, Refusal>) {
   // One erasure can lift or change another's refusal, so only a round that erases nobody is final.
-  var waiting = copy group
-  while not waiting.is_empty() {
-    decreases waiting.size
-    invariant before.refuses(group)
-      or if waiting.is_empty() {
-        @follows_by_erasing(group, before)
-      } else {
-        identical(self, before) and identical(waiting, group)
-      }
+  // The groups that a round tries depend on the history alone, so the next settling repeats it.
+  var open = copy was_open, is_backward = false
+  loop {
+    waiting = open.keys().filter(subject => open[subject].any(position => not holds.has(position)))
+    if waiting.is_empty() { return (open, Map()) }
 
-    invariant @follows_by_erasures(before) and @has_totals_of(before)
-    invariant every subject in waiting { @register.subjects.has(subject) }
-    invariant every subject in group { waiting.has(subject) or @is_cleared(subject) }
-
-    refused = @erase_by_halves(waiting)
-    if refused.size == waiting.size { return Map.of_pairs(refused) }
+    refused = @erase_by_halves(waiting, is_backward)
+    if refused.size == waiting.size { return (open, Map.of_pairs(refused)) }
+    open = @open_positions()
 
     // Turning around frees a whole chain of subjects who each wait for the next, and not just one.
-    waiting = refused.map(((subject, _)) => subject).reversed()
+    is_backward = not is_backward
   }
-
-  Map()
 }
 
 // Erases a group together, or else each half of it, and returns those who are refused even alone.
-// Each of those costs two attempts for each time that the group is halved.
-fn History.erase_by_halves(edit self, group: [Event.Subject]) -> List<(Event.Subject, Refusal)> {
+// Each of those costs two attempts for each time that the group is halved. Going backward starts
+// with the second half, but splits in the same place.
+fn History.erase_by_halves(
+  edit self,
+  group: [Event.Subject],
+  is_backward: Bool,
+) -> List<(Event.Subject, Refusal)> {
   require group.size > 0
   decreases group.size
   spec before = old self
@@ -127,8 +116,9 @@ fn History.erase_by_halves(edit self, group: [Event.Subject]) -> List<(Event.Sub
 
   _ = @erase(group) catch refusal {
     if group is [subject] { return [(subject, refusal)] }
-    refused = @erase_by_halves(group[..group.size / 2])
-    return refused + @erase_by_halves(group[group.size / 2..])
+    (front, back) = (group[..group.size / 2], group[group.size / 2..])
+    refused = @erase_by_halves(if is_backward { back } else { front }, is_backward)
+    return refused + @erase_by_halves(if is_backward { front } else { back }, is_backward)
   }
 
   []
@@ -137,19 +127,21 @@ fn History.erase_by_halves(edit self, group: [Event.Subject]) -> List<(Event.Sub
 fn History.report_requests(
   self,
   was_open: Map<Event.Subject, List<Size>>,
+  still_open: Map<Event.Subject, List<Size>>,
   refusals: Map<Event.Subject, Refusal>,
+  holds: Map<Size, List<Text>>,
   before: ProofOnly<History<Event, State>>,
 ) -> List<RequestReport> {
   spec open = @register.requests.filter(request => before.involves(request.subject))
   proved require identical(@register, before.register)
   proved require before.lists_open_positions(was_open, before.entries.size)
+  proved require @lists_open_positions(still_open, @entries.size)
+  proved require @lists_holds_on_requests(holds, @entries.size)
   proved require every subject, _ in was_open { refusals.has(subject) or @is_cleared(subject) }
   proved require every subject, refusal in refusals { @refuses_alone(subject, refusal) }
   claim result.size == open.size
   claim every index, request in open { @is_true_report(result[index], request, before) }
 
-  still_open = @open_positions()
-  holds = @holds_on_requests()
   prove every request in @register.requests {
     was_open.has(request.subject) == before.involves(request.subject)
   }
@@ -205,8 +197,8 @@ fn History.outcome_for(
   :held(left.map(position => HeldEvent { position, holds: holds[position] }))
 }
 
-// Returns the position of each event about someone on the register, with the names of any holds on
-// it. Calling `holds_on` for each would read all the range holds every time.
+// Returns the position of each held event about someone on the register, with the names of the
+// holds on it. Calling `holds_on` for each would read all the range holds every time.
 fn History.holds_on_requests(self) -> Map<Size, List<Text>> {
   claim @lists_holds_on_requests(result, @entries.size)
 
@@ -219,9 +211,9 @@ fn History.holds_on_requests(self) -> Map<Size, List<Text>> {
       }
     }
 
-    if entry.concerns_any(@register.subjects) {
-      holds[position] = @with_subject_holds(position, ranges.advance_to(position))
-    }
+    if not entry.concerns_any(@register.subjects) { continue }
+    names = @with_subject_holds(position, ranges.advance_to(position))
+    if not names.is_empty() { holds[position] = names }
   }
 
   holds

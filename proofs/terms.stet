@@ -131,8 +131,10 @@ spec fn has_distinct_references<Subject>(requests: [Request<Subject>]) -> Bool {
 spec fn History.lists_holds_on_requests(self, holds: Map<Size, List<Text>>, end: Int) -> Bool {
   every position, entry in @entries {
     if position < end and entry.involves(@register.subjects) {
-      holds.get(position) is some(names)
-        and every name: Text { names.has(name) == @is_held_by(name, position) }
+      holds.has(position) == @is_held(position)
+        and if holds.get(position) is some(names) {
+          every name: Text { names.has(name) == @is_held_by(name, position) }
+        }
     }
   }
 }
