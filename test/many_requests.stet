@@ -1,5 +1,6 @@
 // Checks that settling and appending stay fast with many requests. Prints how long each part took.
 import forget { Erasable, History, Redaction, View }
+import random
 
 const customer_count = 10_000
 const snapshot_count = 20
@@ -106,6 +107,46 @@ fn time_referrals(friend_offset: Int) -> Duration {
   })
 }
 
+fn shuffled(count: Size, edit rng: random.Rng) -> List<Int> {
+  var customers = List.filled_by(count, customer => customer)
+  rng.shuffle(edit customers)
+  customers
+}
+
+// Everyone in `asking` is on the register, and the last number among them holds a voucher.
+fn check_against_one_by_one(
+  label: Str,
+  take history: History<Event, Sales>,
+  asking: [Int],
+  done_count: Int,
+) {
+  history.append(:voucher(asking.size - 1, 500))
+  var plain = copy history
+  one_by_one = time("try {label} one by one", () => {
+    for customer in asking {
+      _ = plain.erase([customer]) catch _ {}
+    }
+  })
+
+  for customer in asking { history.record_request("R{customer}", customer) }
+  settling = time("settle {label}", () => {
+    outcomes = history.settle().requests.map(report => report.outcome)
+    confirm(outcomes.count(outcome => outcome is :done) == done_count, "{done_count} were done")
+    confirm(outcomes.all(outcome => outcome is not :held(_)), "the rest were refused")
+  })
+
+  confirm(history.events_about([asking.size - 1]).size > 0, "the voucher's holder was refused")
+  confirm(settling < one_by_one * 10, "settling {label} takes less than ten times as long")
+}
+
+// Each of these customers refers the next.
+fn check_long_chain(chain: [Int]) {
+  var history = history_of(100_000)
+  for index in 1..chain.size { history.append(:referred(chain[index - 1], chain[index])) }
+  asking = List.filled_by(chain.size + 1, customer => customer)
+  check_against_one_by_one("a chain of {chain.size}", history, asking, done_count: chain.size)
+}
+
 fn time_appends(request_count: Int) -> Duration {
   var history = history_of(0)
   for index in 0..request_count { history.record_request("R{index}", customer_count + index) }
@@ -132,6 +173,9 @@ fn is_comparable(small: Duration, large: Duration) -> Bool { large < small * 5 +
 
 fn main() {
   check_settling()
+  var rng = random.new(1)
+  check_long_chain(List.filled_by(600, index => 277 * index % 600))
+  check_long_chain(shuffled(1_000, edit rng))
   confirm(
     is_comparable(time_referrals(-1), time_referrals(1)),
     "a chain settles in either direction",
