@@ -13,6 +13,8 @@ type Event =
   | voucher(customer: Int, cents: Int)
   // It's blanked for the friend, and its stand-in is bad for whoever referred them.
   | referred(by: Int, friend: Int)
+  // It's anonymous once the friend is erased, but loses its amount if the referrer goes first.
+  | bonus(by: Int, friend: Int, cents: Int)
 
 Event is Erasable {
   Subject = Int
@@ -21,7 +23,7 @@ Event is Erasable {
     match self {
       :paid(some(customer), _) | :voucher(customer, _) => [customer]
       :paid(none, _) => []
-      :referred(by, friend) => [by, friend]
+      :referred(by, friend) | :bonus(by, friend, _) => [by, friend]
     }
   }
 
@@ -29,7 +31,8 @@ Event is Erasable {
     match self {
       :paid(_, cents) => :stand_in(:paid(none, cents))
       :referred(by, _) if customer == by => :stand_in(self)
-      :referred(_, _) | :voucher(_, _) => :blank
+      :bonus(_, friend, cents) if customer == friend => :stand_in(:paid(none, cents))
+      :referred(_, _) | :voucher(_, _) | :bonus(_, _, _) => :blank
     }
   }
 }
@@ -38,7 +41,7 @@ data Sales { revenue: Int = 0, spent_by: Map<Int, Int> = Map() }
 
 Sales is View<Event> {
   fn apply(edit self, event: Event) {
-    if event is :paid(_, cents) | :voucher(_, cents) { @revenue += cents }
+    if event is :paid(_, cents) | :voucher(_, cents) | :bonus(_, _, cents) { @revenue += cents }
 
     if event is :paid(some(customer), cents) { @spent_by.get_or_insert(customer, 0) += cents }
   }
@@ -113,7 +116,7 @@ fn shuffled(count: Size, edit rng: random.Rng) -> List<Int> {
   customers
 }
 
-// Everyone in `asking` is on the register, and the last number among them holds a voucher.
+// Everyone in `asking` is on the register, and the highest number among them holds a voucher.
 fn check_against_one_by_one(
   label: Str,
   take history: History<Event, Sales>,
@@ -147,6 +150,32 @@ fn check_long_chain(chain: [Int]) {
   check_against_one_by_one("a chain of {chain.size}", history, asking, done_count: chain.size)
 }
 
+// Each customer waits for the next, and for up to two others who come later, because of a stand-in
+// or of a total. One of them may hold a voucher, which stops all who come before.
+fn check_drawn_chain(bonus_percent: Int, has_voucher: Bool, edit rng: random.Rng) {
+  chain = shuffled(200, edit rng)
+  var links = List<Event>()
+  for index in 1..chain.size {
+    by = chain[index - 1]
+    later = chain[index..]
+    others = List.filled_by(rng.below(3), _ => rng.choice(later) else panic("someone comes later"))
+    for friend in [chain[index]] + others {
+      is_bonus = rng.below(100) < bonus_percent
+      links.push(if is_bonus { :bonus(by, friend, 100) } else { :referred(by, friend) })
+    }
+  }
+
+  rng.shuffle(edit links)
+  var history = history_of(20_000)
+  for link in links { history.append(link) }
+  stopped = if has_voucher { chain[..=rng.below(chain.size)] } else { [] }
+  if stopped.last() is some(holder) { history.append(:voucher(holder, 500)) }
+
+  label = "a chain with {bonus_percent}% bonuses and {stopped.size} stopped"
+  asking = shuffled(chain.size + 1, edit rng)
+  check_against_one_by_one(label, history, asking, done_count: chain.size - stopped.size)
+}
+
 fn time_appends(request_count: Int) -> Duration {
   var history = history_of(0)
   for index in 0..request_count { history.record_request("R{index}", customer_count + index) }
@@ -174,6 +203,10 @@ fn is_comparable(small: Duration, large: Duration) -> Bool { large < small * 5 +
 fn main() {
   check_settling()
   var rng = random.new(1)
+  for bonus_percent in [0, 10, 50, 100] {
+    for has_voucher in [false, true] { check_drawn_chain(bonus_percent, has_voucher, edit rng) }
+  }
+
   check_long_chain(List.filled_by(600, index => 277 * index % 600))
   check_long_chain(shuffled(1_000, edit rng))
   confirm(
