@@ -212,7 +212,9 @@ An erasure reads the whole log once, and replays it from the last snapshot befor
 
 A correction replays the log from the last snapshot before its event, and reads the range holds once. In test/large.stet that takes about 20 ms.
 
-Settling takes one erasure if nobody is refused. Each subject who is refused alone adds up to two attempts for each halving, even if someone else's erasure then frees them. In test/many_requests.stet, a thousand requests with three refusals settle in about a fifteenth of the time that erasing them one by one takes. If nearly all are refused, settling takes about four times as long as that would.
+Settling takes one erasure if nobody is refused. Otherwise it goes in rounds, usually two, until one erases nobody. In a round, each subject who is refused alone adds up to two attempts for each halving, and there are never more than two attempts for each subject in all. In test/many_requests.stet, a thousand requests with three refusals settle in about a fifteenth of the time that erasing them one by one takes. If nearly all are refused, each round takes about twice as long as that would, at every settling.
+
+Between rounds, settling follows any chain of subjects who each wait for another's erasure from an event that they share, in whatever order they come. In the same script, a shuffled chain of 1,000 referrals with bad stand-ins settles in about twice the time of trying each subject once, which is under 3 s for 100,000 events. A chain that's stopped partway by a refusal, or whose links are totals, can take a third round, and up to about ten times as long as trying each once. Subjects who wait for each other with no event in common, or who can only be erased together, can still take a round for every few of them, which is quadratic.
 
 Appending never replays the log. An event about nobody on the register costs one hash lookup for each of its subjects. A late event also reads the range holds and copies the views, which takes about 0.1 ms for a Map of 50,000 customers. `requests` reads the whole log, and `withdraw_request` the whole register, so withdrawing 50,000 one by one takes about 4 s.
 
@@ -287,6 +289,6 @@ The claims are beside the code. Those that span several calls are in proved.stet
 - The order of the lists of holds, views and altered totals, and that they have no repeats.
 - The wording of a refusal or a `ReferenceTaken`, and the figures in a `SnapshotPastEnd`.
 - That settling twice in a row erases nothing the second time.
-- The speed of settling and appending. Settling can take minutes when hundreds of subjects each wait for another's erasure (see REVIEWS.md).
+- The speed of settling and appending.
 
 The tests also compare the package with a plain model over generated steps, erase and correct in a million events, time erasing and settling under 50,000 holds, release the examples above in a project of its own, and take a shop from dollars to cents in another.

@@ -7,7 +7,7 @@ import bytes { Bytes }
 import json { Json }
 
 part events, views, snapshots, totals, holds, sweep, erasure, receipts, refusals, saving
-part requests, settling, settled, arrivals, corrections
+part requests, settling, chains, settled, arrivals, corrections
 part proofs/terms, proofs/lemmas
 
 // A log of events, with the views that are derived from it. Positions count from 0, and an event

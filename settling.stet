@@ -77,16 +77,25 @@ fn History.erase_all_possible(
 ) -> (Map<Event.Subject, List<Size>>, Map<Event.Subject, Refusal>) {
   // One erasure can lift or change another's refusal, so only a round that erases nobody is final.
   // The groups that a round tries depend on the history alone, so the next settling repeats it.
-  var open = copy was_open, is_backward = false
+  var open = copy was_open, is_first_round = true, is_backward = false
   loop {
     waiting = open.keys().filter(subject => open[subject].any(position => not holds.has(position)))
     if waiting.is_empty() { return (open, Map()) }
 
     refused = @erase_by_halves(waiting, is_backward)
     if refused.size == waiting.size { return (open, Map.of_pairs(refused)) }
-    open = @open_positions()
+    if not refused.is_empty() {
+      unheld = Map.of(
+        waiting,
+        subject => (subject, open[subject].filter(position => not holds.has(position))),
+      )
+      @erase_freed(unheld, Map.of_pairs(refused), is_first_round)
+    }
 
-    // Turning around frees a whole chain of subjects who each wait for the next, and not just one.
+    open = @open_positions()
+    is_first_round = false
+
+    // Turning around frees a whole chain that's in order, even if its subjects share no event.
     is_backward = not is_backward
   }
 }

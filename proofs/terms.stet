@@ -138,3 +138,10 @@ spec fn History.lists_holds_on_requests(self, holds: Map<Size, List<Text>>, end:
     }
   }
 }
+
+// Whether these subjects are on the register, and these positions in the log.
+spec fn History.can_retry(self, waiting: Map<Event.Subject, List<Size>>) -> Bool {
+  every subject, positions in waiting {
+    @register.subjects.has(subject) and every position in positions { position < @entries.size }
+  }
+}

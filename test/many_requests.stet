@@ -117,12 +117,13 @@ fn shuffled(count: Size, edit rng: random.Rng) -> List<Int> {
 }
 
 // Everyone in `asking` is on the register, and the highest number among them holds a voucher.
-fn check_against_one_by_one(
+// Returns how long it took to try each of them once, and to settle.
+fn time_both_ways(
   label: Str,
   take history: History<Event, Sales>,
   asking: [Int],
   done_count: Int,
-) {
+) -> (Duration, Duration) {
   history.append(:voucher(asking.size - 1, 500))
   var plain = copy history
   one_by_one = time("try {label} one by one", () => {
@@ -139,7 +140,7 @@ fn check_against_one_by_one(
   })
 
   confirm(history.events_about([asking.size - 1]).size > 0, "the voucher's holder was refused")
-  confirm(settling < one_by_one * 10, "settling {label} takes less than ten times as long")
+  (one_by_one, settling)
 }
 
 // Each of these customers refers the next.
@@ -147,7 +148,9 @@ fn check_long_chain(chain: [Int]) {
   var history = history_of(100_000)
   for index in 1..chain.size { history.append(:referred(chain[index - 1], chain[index])) }
   asking = List.filled_by(chain.size + 1, customer => customer)
-  check_against_one_by_one("a chain of {chain.size}", history, asking, done_count: chain.size)
+  (one_by_one, settling) =
+    time_both_ways("a chain of {chain.size}", history, asking, done_count: chain.size)
+  confirm(settling < one_by_one * 10, "a long chain takes less than ten times as long")
 }
 
 // Each customer waits for the next, and for up to two others who come later, because of a stand-in
@@ -173,7 +176,16 @@ fn check_drawn_chain(bonus_percent: Int, has_voucher: Bool, edit rng: random.Rng
 
   label = "a chain with {bonus_percent}% bonuses and {stopped.size} stopped"
   asking = shuffled(chain.size + 1, edit rng)
-  check_against_one_by_one(label, history, asking, done_count: chain.size - stopped.size)
+  (one_by_one, settling) =
+    time_both_ways(label, history, asking, done_count: chain.size - stopped.size)
+
+  // Only a replay shows whether a bonus is free, so each link of those costs an erasure of its own.
+  // These runs are short, so they're given room for a busy machine.
+  factor = if bonus_percent == 0 { 10 } else { 20 }
+  confirm(
+    settling < one_by_one * factor + 500ms,
+    "a drawn chain doesn't take a round for each link",
+  )
 }
 
 fn time_appends(request_count: Int) -> Duration {
