@@ -269,6 +269,7 @@ The rules below are proved for every call that returns, whatever your events' an
 - Settling moves no event, changes none that's held or about nobody on the register, and leaves every protected total as it was, at the end of the log and in each snapshot. An event changes only if one of its subjects on the register loses all of their unheld events.
 - Each request that was open has a report, in order, with just the positions that involved its subject and no longer do. The snapshots that are listed are just those after a changed event.
 - Each outcome is true of the history as the call leaves it. Done means that no event involves the subject. Held lists just their remaining events, which are all held, with the holds on each. Refused gives the bad stand-in or the altered totals that stop their erasure alone.
+- Settling twice in a row changes nothing the second time.
 
 **Late events**
 - An appended event is stored whole if it's about nobody on the register, it's held, its stand-in is bad or a protected total would differ. Otherwise it becomes just the stand-in or blank that your `without` gave, which names nobody on the register.
@@ -288,7 +289,7 @@ The claims are beside the code. Those that span several calls are in proved.stet
 - Writing a saved history, an entry, a snapshot, the holds, a register, a receipt, a settlement or a correction's report as JSON or bytes and reading it back, opening a history that an earlier version saved, and converting records that have a new version. The proof of saving stops at the plain data.
 - The order of the lists of holds, views and altered totals, and that they have no repeats.
 - The wording of a refusal or a `ReferenceTaken`, and the figures in a `SnapshotPastEnd`.
-- That settling twice in a row erases nothing the second time.
+- That a second settling repeats each open request's outcome word for word, and that it erases nothing if the history was saved and restored in between.
 - The speed of settling and appending.
 
 The tests also compare the package with a plain model over generated steps, erase and correct in a million events, time erasing and settling under 50,000 holds, release the examples above in a project of its own, and take a shop from dollars to cents in another.

@@ -79,6 +79,18 @@ pub fn erase_again<Event: Erasable, State: View<Event>>(
   proof_only(identical(history.entries, erased))
 }
 
+// Settling again, when nothing has changed, erases nothing more.
+pub fn settle_again<Event: Erasable, State: View<Event>>(
+  edit history: History<Event, State>,
+) -> ProofOnly<Bool> {
+  claim result
+
+  _ = history.settle()
+  spec settled = history
+  _ = history.settle()
+  proof_only(identical(history, settled))
+}
+
 // A correction is safe to repeat too.
 pub fn correct_again<Event: Erasable, State: View<Event>>(
   edit history: History<Event, State>,

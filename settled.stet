@@ -71,6 +71,25 @@ pub spec fn History.refuses(self, group: [Event.Subject]) -> Bool {
   }
 }
 
+// Whether a round would erase nobody, given each open subject's positions.
+pub spec fn History.is_settled(self, open: Map<Event.Subject, List<Size>>) -> Bool {
+  (every subject in @register.subjects { @is_cleared(subject) })
+    or @refuses_each_half(open.keys().filter(subject => not @is_cleared(subject)))
+}
+
+// Whether this group is refused, and so are its halves, and theirs.
+spec fn History.refuses_each_half(self, group: [Event.Subject]) -> Bool {
+  @refuses(group)
+    and if group.size > 1 {
+      @refuses_each_half(group[..group.size / 2]) and @refuses_each_half(group[group.size / 2..])
+    }
+}
+
+// Whether erasing everyone on the register together is refused.
+pub spec fn History.refuses_register(self) -> Bool {
+  any refusal: Refusal { @justifies(refusal, @register.subjects) }
+}
+
 // Whether the log is just what erasing these subjects together gives.
 pub spec fn History.follows_by_erasing(
   self,

@@ -28,7 +28,6 @@ pub type RequestOutcome =
 pub fn History.settle(edit self) -> Settlement {
   spec before = old self
   spec open = before.register.requests.filter(request => before.involves(request.subject))
-  spec everyone = open.map(request => request.subject)
 
   // No event moves, and one that's held or about nobody on the register stays as it is.
   claim @entries.size == before.entries.size
@@ -42,8 +41,13 @@ pub fn History.settle(edit self) -> Settlement {
   claim @follows_by_erasures(before)
   claim @has_totals_of(before)
 
-  // If the open requests' subjects can all be erased together, that's what happens.
-  claim before.refuses(everyone) or @follows_by_erasing(everyone, before)
+  // If everyone on the register can be erased together, that's what happens.
+  claim before.refuses_register()
+    or identical(@entries, before.erased_log(before.register.subjects))
+
+  // It ends where the next settling would erase nobody.
+  claim @is_settled(@open_positions())
+  claim if before.is_settled(before.open_positions()) { identical(self, before) }
 
   // Each request that was open has a report, which is true of the history as it's left.
   claim result.requests.size == open.size
@@ -61,6 +65,7 @@ pub fn History.settle(edit self) -> Settlement {
   was_open = @open_positions()
   holds = @holds_on_requests()
   (still_open, refusals) = @erase_all_possible(was_open, holds)
+  proof holds_are_still_listed(self, before, holds)
   requests = @report_requests(was_open, still_open, refusals, holds, proof_only(before))
   first_erased = requests.filter_map(report => report.erased.first()).min()
   proof first_erased_is_first_change(self, before, requests, first_erased)
@@ -75,29 +80,107 @@ fn History.erase_all_possible(
   was_open: Map<Event.Subject, List<Size>>,
   holds: Map<Size, List<Text>>,
 ) -> (Map<Event.Subject, List<Size>>, Map<Event.Subject, Refusal>) {
+  spec before = old self
+  proved require @lists_open_positions(was_open, @entries.size)
+  proved require @lists_holds_on_requests(holds, @entries.size)
+  claim @follows_by_erasures(before) and @has_totals_of(before)
+  claim before.refuses_register() or identical(@entries, before.erased_log(@register.subjects))
+  claim @lists_open_positions(result.0, @entries.size) and @is_settled(result.0)
+  claim (identical(self, before) and identical(result.0, was_open))
+    or (not before.is_settled(was_open) and identical(result.0, @open_positions()))
+  claim @lists_refusals(result.1)
+
   // One erasure can lift or change another's refusal, so only a round that erases nobody is final.
   // The groups that a round tries depend on the history alone, so the next settling repeats it.
-  var open = copy was_open, is_first_round = true, is_backward = false
+  var open = copy was_open, round: Round = :first
   loop {
-    waiting = open.keys().filter(subject => open[subject].any(position => not holds.has(position)))
-    if waiting.is_empty() { return (open, Map()) }
+    decreases @waiting_count()
+    invariant @follows_by_erasures(before) and @has_totals_of(before)
+    invariant @lists_open_positions(open, @entries.size)
+    invariant (identical(self, before) and identical(open, was_open))
+      or (not before.is_settled(was_open) and identical(open, @open_positions()))
+    invariant before.refuses_register()
+      or identical(self, before)
+      or (identical(@entries, before.erased_log(@register.subjects)) and @is_settled(open))
 
-    refused = @erase_by_halves(waiting, is_backward)
-    if refused.size == waiting.size { return (open, Map.of_pairs(refused)) }
-    if not refused.is_empty() {
-      unheld = Map.of(
-        waiting,
-        subject => (subject, open[subject].filter(position => not holds.has(position))),
-      )
-      @erase_freed(unheld, Map.of_pairs(refused), is_first_round)
-    }
-
+    spec start = self
+    proof holds_are_still_listed(self, before, holds)
+    if @run_round(open, holds, round) is some(refusals) { return (open, refusals) }
+    proof erasures_add_up(self, start, before)
     open = @open_positions()
-    is_first_round = false
-
-    // Turning around frees a whole chain that's in order, even if its subjects share no event.
-    is_backward = not is_backward
+    round = if round is :backward { :forward } else { :backward }
   }
+}
+
+// Turning around frees a whole chain that's in order, even if its subjects share no event.
+type Round = first | backward | forward
+
+// Tries to erase everyone who's waiting. If it erases nobody, it returns their refusals.
+fn History.run_round(
+  edit self,
+  open: Map<Event.Subject, List<Size>>,
+  holds: Map<Size, List<Text>>,
+  round: Round,
+) -> Map<Event.Subject, Refusal>? {
+  spec before = old self
+  proved require @lists_open_positions(open, @entries.size)
+  proved require @lists_holds_on_requests(holds, @entries.size)
+  claim @follows_by_erasures(before) and @has_totals_of(before)
+  claim before.refuses_register()
+    or (identical(@entries, before.erased_log(@register.subjects))
+      and every subject in @register.subjects { @is_cleared(subject) })
+
+  claim (result is not none) == before.is_settled(open)
+  claim if result is some(refusals) {
+    identical(self, before) and @lists_refusals(refusals)
+  } else {
+    @waiting_count() < before.waiting_count()
+  }
+
+  waiting = @waiting_subjects(open, holds)
+  proof cleared_subjects_are_ignored(self, waiting)
+  if waiting.is_empty() { return Map<Event.Subject, Refusal>() }
+
+  prove @register.subjects.has(waiting[0]) and not @is_cleared(waiting[0])
+  proof open_subjects_can_be_retried(self, open)
+  refused = @erase_by_halves(waiting, is_backward: round is :backward)
+  proof erasures_add_up(self, before, before)
+  prove every subject in @register.subjects {
+    @is_cleared(subject) or any pair in refused { pair.0 == subject }
+  }
+
+  if refused.size == waiting.size { return Map.of_pairs(refused) }
+
+  spec halved = self
+  prove any subject in @register.subjects {
+    @is_cleared(subject) and not before.is_cleared(subject)
+  }
+
+  if not refused.is_empty() { @erase_freed(open, holds, Map.of_pairs(refused), round) }
+  proof erasures_add_up(self, halved, before)
+  proof fewer_are_waiting(self, before)
+  none
+}
+
+// Returns those on the register who have an event that isn't held, in the log's order.
+fn History.waiting_subjects(
+  self,
+  open: Map<Event.Subject, List<Size>>,
+  holds: Map<Size, List<Text>>,
+) -> List<Event.Subject> {
+  proved require @lists_open_positions(open, @entries.size)
+  proved require @lists_holds_on_requests(holds, @entries.size)
+  claim @lists_waiting(result)
+  claim identical(result, open.keys().filter(subject => not @is_cleared(subject)))
+
+  prove every subject, positions in open {
+    positions.all(position => holds.has(position)) == @is_cleared(subject)
+  }
+
+  open.keys().filter(
+    subject => open.get(subject) is some(positions)
+      and not positions.all(position => holds.has(position))
+  )
 }
 
 // Erases a group together, or else each half of it, and returns those who are refused even alone.
@@ -118,9 +201,12 @@ fn History.erase_by_halves(
   }
 
   claim before.refuses(group) or (result.is_empty() and @follows_by_erasing(group, before))
+  claim (result.size == group.size) == before.refuses_each_half(group)
   claim result.size <= group.size and every pair in result { group.has(pair.0) }
   claim if result.size == group.size {
     identical(self, before) and every pair in result { @refuses_alone(pair.0, pair.1) }
+  } else {
+    any subject in group { @is_cleared(subject) }
   }
 
   _ = @erase(group) catch refusal {
@@ -130,6 +216,9 @@ fn History.erase_by_halves(
     return refused + @erase_by_halves(if is_backward { front } else { back }, is_backward)
   }
 
+  proof erased_group_is_not_refused(self, before, group, Set.of(group))
+  prove @is_cleared(group[0]) and every subject in group { @is_cleared(subject) }
+  prove @follows_by_erasures(before)
   []
 }
 
@@ -146,8 +235,7 @@ fn History.report_requests(
   proved require before.lists_open_positions(was_open, before.entries.size)
   proved require @lists_open_positions(still_open, @entries.size)
   proved require @lists_holds_on_requests(holds, @entries.size)
-  proved require every subject, _ in was_open { refusals.has(subject) or @is_cleared(subject) }
-  proved require every subject, refusal in refusals { @refuses_alone(subject, refusal) }
+  proved require @lists_refusals(refusals)
   claim result.size == open.size
   claim every index, request in open { @is_true_report(result[index], request, before) }
 
@@ -214,6 +302,7 @@ fn History.holds_on_requests(self) -> Map<Size, List<Text>> {
   var holds = Map<Size, List<Text>>(), ranges = RangeSweep(@holds.on_ranges)
   for position, entry in @entries {
     invariant @lists_holds_on_requests(holds, position)
+    invariant every earlier, _ in holds { earlier < position }
     invariant every name: Text, later: Size {
       if later >= position {
         ranges.covers(name, later) == @holds.covers_position(name, later)

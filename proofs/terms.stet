@@ -145,3 +145,20 @@ spec fn History.can_retry(self, waiting: Map<Event.Subject, List<Size>>) -> Bool
     @register.subjects.has(subject) and every position in positions { position < @entries.size }
   }
 }
+
+// Whether these are just the subjects on the register who have an event that isn't held.
+spec fn History.lists_waiting(self, waiting: [Event.Subject]) -> Bool {
+  every subject: Event.Subject {
+    waiting.has(subject) == (@register.subjects.has(subject) and not @is_cleared(subject))
+  }
+}
+
+spec fn History.waiting_count(self) -> Int {
+  @register.requests.count(request => not @is_cleared(request.subject))
+}
+
+// Whether each subject on the register is cleared, or else has their own true refusal here.
+spec fn History.lists_refusals(self, refusals: Map<Event.Subject, Refusal>) -> Bool {
+  (every subject in @register.subjects { refusals.has(subject) or @is_cleared(subject) })
+    and every subject, refusal in refusals { @refuses_alone(subject, refusal) }
+}
