@@ -12,6 +12,8 @@ pub type Event =
   | voucher(customer: Int, cents: Int)
   // A note's stand-in still names its customer.
   | note(customer: Int)
+  // A referral is blanked for any of its customers.
+  | referred(customers: List<Int>)
 
 Event is Json, Bytes
 
@@ -23,12 +25,13 @@ pub Event is Erasable {
       :signed_up(customer) | :paid(some(customer), _) => [customer]
       :voucher(customer, _) | :note(customer) => [customer]
       :paid(none, _) => []
+      :referred(customers) => customers
     }
   }
 
   fn without(self, _customer: Int) -> Redaction<Event> {
     match self {
-      :signed_up(_) | :voucher(_, _) => :blank
+      :signed_up(_) | :voucher(_, _) | :referred(_) => :blank
       :paid(_, cents) => :stand_in(:paid(none, cents))
       :note(_) => :stand_in(self)
     }
@@ -42,7 +45,7 @@ pub Shop is View<Event> {
     match event {
       :signed_up(customer) => @members.push(customer)
       :paid(_, cents) | :voucher(_, cents) => @revenue += cents
-      :note(_) => {}
+      :note(_) | :referred(_) => {}
     }
   }
 

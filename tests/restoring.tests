@@ -1,0 +1,55 @@
+// Restoring a backup by README.md's steps.
+import forget { Entry, HeldEvent, History, Holds, Register, Saved, Settlement }
+import ./customers { Event, Shop, empty_views, history_of, listed, report }
+
+data Kept { register: Register<Int> }
+
+fn restore_backup(backup: Saved<Event>, kept: Kept) -> (History<Event, Shop>, Settlement) {
+  var history = History.restore(empty_views(), backup)
+  history.record_register(kept.register)
+  settlement = history.settle()
+  for request in backup.register.requests {
+    if not kept.register.requests.has(request) { _ = history.withdraw_request(request.reference) }
+  }
+
+  (history, settlement)
+}
+
+fn kept_of(history: History<Event, Shop>, _corrected: [Size]) -> Kept {
+  Kept { register: history.to_register() }
+}
+
+test "a hold, a withdrawal and a correction that came after the backup all stand" {
+  var history = history_of([:signed_up(7), :signed_up(6), :referred([8, 9]), :signed_up(5)])
+  history.record_request("R1", 6)
+  backup = history.to_saved()
+  expect history.withdraw_request("R1")
+  _ = history.correct(2, :referred([8]))
+  history.hold_subject("suit", 7)
+  history.record_request("R2", 7)
+  history.record_request("R3", 9)
+  history.record_request("R4", 5)
+
+  (restored, settlement) = restore_backup(backup, kept_of(history, [2]))
+  expect restored.entries
+    == [:original(:signed_up(7)), :original(:signed_up(6)), :original(:referred([8])), :blank]
+
+  held = HeldEvent { position: 0, holds: ["suit"] }
+  expect settlement.requests == [report("R2", [], :held([held])), report("R4", [3], :done)]
+  expect listed(restored) == "R2 for 7 is open, R3 for 9 is done, R4 for 5 is done"
+}
+
+test "a reference that was reused and a hold that was released are as they are now" {
+  var history = history_of([:signed_up(7), :signed_up(8)])
+  history.record_request("R1", 7)
+  history.hold_events("audit", 1, 2)
+  backup = history.to_saved()
+  expect history.withdraw_request("R1")
+  history.record_request("R1", 8)
+  expect history.release_hold("audit")
+
+  (restored, _) = restore_backup(backup, kept_of(history, []))
+  expect restored.entries == [:original(:signed_up(7)), :blank]
+  expect restored.holds.on_subjects.is_empty() and restored.holds.on_ranges.is_empty()
+  expect listed(restored) == "R1 for 8 is done"
+}
