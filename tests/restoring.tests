@@ -53,3 +53,73 @@ test "a reference that was reused and a hold that was released are as they are n
   expect restored.holds.on_subjects.is_empty() and restored.holds.on_ranges.is_empty()
   expect listed(restored) == "R1 for 8 is done"
 }
+
+// These are few, so that the changes meet each other.
+type Customer = Int where 0 <= it <= 3
+type Position = Int where 0 <= it <= 4
+type Name = first | second
+
+type Change =
+  | sign_up(Customer)
+  | pay(Customer)
+  | refer(Customer, Customer)
+  | take_snapshot
+  | hold_subject(Name, Customer)
+  | hold_event(Name, Position)
+  | release(Name)
+  | record(Name, Customer)
+  | withdraw(Name)
+  | drop_from_referral(Position, Customer)
+  | erase(Customer)
+  | settle
+
+fn make(change: Change, edit history: History<Event, Shop>, edit corrected: List<Size>) {
+  match change {
+    :sign_up(customer) => history.append(:signed_up(customer))
+    :pay(customer) => history.append(:paid(customer, 100))
+    :refer(by, friend) => history.append(:referred([by, friend]))
+    :take_snapshot => history.take_snapshot()
+    :hold_subject(name, customer) => history.hold_subject(name.name, customer)
+    :hold_event(name, position) => history.hold_events(name.name, position, position + 1)
+    :release(name) => _ = history.release_hold(name.name)
+    :record(name, customer) => history.record_request(name.name, customer) catch _ {}
+    :withdraw(name) => _ = history.withdraw_request(name.name)
+    :drop_from_referral(position, customer) => {
+      :original(:referred(named)) = (history.entries.get(position) else return) else return
+      _ = history.correct(position, :referred(named.filter(other => other != customer))) catch _ {
+        return
+      }
+
+      corrected.push_unique(position)
+    }
+    :erase(customer) => _ = history.erase([customer])
+    :settle => _ = history.settle()
+  }
+}
+
+test "whatever came after a backup, restoring it erases just what's now to be erased" (
+  earlier: List<Change>,
+  later: List<Change>,
+) {
+  var history = history_of([:referred([0, 1]), :signed_up(2), :referred([2, 3])])
+  var corrected = List<Size>()
+  for change in earlier { make(change, edit history, edit corrected) }
+  backup = history.to_saved()
+  for change in later { make(change, edit history, edit corrected) }
+
+  (restored, _) = restore_backup(backup, kept_of(history, corrected))
+  expect restored.holds == history.holds and restored.to_register() == history.to_register()
+
+  asking = history.requests().map(request => request.subject)
+  for position, entry in restored.entries {
+    now = history.entries[position]
+    is_asked = now.subjects().any(subject => asking.has(subject))
+    if now is :original(_) and (not is_asked or history.holds_on(position).size > 0) {
+      expect entry == now
+    }
+
+    if entry.subjects().any(subject => asking.has(subject)) {
+      expect restored.holds_on(position).size > 0
+    }
+  }
+}
