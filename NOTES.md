@@ -37,6 +37,7 @@ The owner has accepted each of these.
 16. A correction that's refused changes nothing.
 17. A history that's restored by a later release has the amounts that were saved, converted just as the program says.
 18. Settling again, when nothing has changed, erases nothing more.
+19. Restoring a backup by README.md's steps erases nothing that's now held, and nobody who isn't now on the register.
 
 ## Other rules
 - A protected total that a view leaves out counts as 0, so one may appear or vanish only if it's 0.

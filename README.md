@@ -4,9 +4,11 @@ A Stet package that erases people from an event log, and from the views and snap
 Add it to a project with `stet add PATH/TO/forget acme/forget`, using any scope in place of `acme`.
 
 ```stet
-import acme/forget { Erasable, History, Redaction, View }
+import acme/forget { Entry, Erasable, History, Holds, Redaction, Register, Saved, Settlement, View }
+import json { Json }
 
 type Event = signed_up(customer: Int, email: Text) | paid(customer: Int?, cents: Int)
+Event is Json { is_saved = true }  // This is only needed if you store your events.
 
 // Say whom each event concerns, and what takes its place when they're erased.
 Event is Erasable {
@@ -41,8 +43,10 @@ Shop is View<Event> {
   fn protected_totals(self) -> Map<Text, Int> { Map.of_pairs([("revenue", @revenue)]) }
 }
 
+fn empty_views() -> Map<Text, Shop> { Map.of_pairs([("shop", Shop {})]) }
+
 fn main() {
-  var history = History<Event, Shop>.new(Map.of_pairs([("shop", Shop {})]))
+  var history = History<Event, Shop>.new(empty_views())
   history.append(:signed_up(7, "ann@example.com"))
   history.append(:paid(7, 1200))
   history.take_snapshot()
@@ -56,9 +60,10 @@ fn main() {
 
   Console.print("{history.views["shop"].emails} {history.views["shop"].revenue}")
 
-  // These are in the next two sections.
+  // These are in the next three sections.
   handle_request(edit history)
   correct_address(edit history)
+  back_up_and_restore()
 }
 ```
 It begins by printing:
@@ -88,7 +93,7 @@ fn handle_request(edit history: History<Event, Shop>) {
     Console.print("store an anonymous payment of {cents}")
   }
 
-  // Withdrawing removes the id and brings nothing back, but later events are stored whole.
+  // Withdrawing removes the id, and the protection. This shop has no backup that could bring 8 back.
   for request in history.requests() {
     if request.state is :done { _ = history.withdraw_request(request.reference) }
   }
@@ -113,7 +118,9 @@ R1 erased [3]: done
 store an anonymous payment of 300
 ```
 
-**The register keeps ids.** A request's reference and its subject's id stay there, and in whatever you save, even when it's done. They go only when you withdraw it, which also ends its protection.
+**The register keeps ids.** A request's reference and its subject's id stay there, and in whatever you save, even when it's done. They go only when you withdraw it.
+
+**A withdrawn request protects nobody, even if it was done.** Later events are stored whole, and restoring an older backup brings the subject back. So keep a request until every backup from before its subject's last erasure has been deleted, and no more late events can come.
 
 ## Correcting a mistake
 `correct` puts an event in place of the one at a position, so that the history keeps no copy of the mistake.
@@ -150,6 +157,74 @@ One that can't be made changes nothing, and fails with a `CorrectionRefusal`, wh
 | `:blanked(position)` | An erasure left no event there. A stand-in can be corrected, and is still marked as a stand-in. |
 | `:adds_subject(position)` | The corrected event names someone whom the one in the log doesn't, which could bring back someone who was erased. A correction may drop a subject, but then no correction can put them back. |
 | `:alters_totals(totals)` | A protected total would be altered. Totals are compared and named as they are for an erasure. |
+
+## Restoring a backup
+A backup has the holds, the requests and the mistakes of its day, and settling by those would erase what now has to be kept. So **keep three things apart from your backups,** and write them again after any call that changes them:
+- The holds.
+- The register.
+- The log's entry at each position that you've corrected. An erasure changes that too, so don't keep the event that you gave.
+
+Then restore by these four steps, in this order.
+
+```stet
+// What's kept apart from the backups. `corrected` has the log's entry at each corrected position.
+data Kept { holds: Holds<Int>, register: Register<Int>, corrected: Map<Size, Entry<Event>> }
+Kept is Json { is_saved = true }
+
+fn kept_of(history: History<Event, Shop>, corrected_positions: [Size]) -> Kept {
+  corrected = Map.of(corrected_positions, position => (position, history.entries[position]))
+  Kept { holds: history.holds, register: history.to_register(), corrected }
+}
+
+fn restore_backup(backup: Saved<Event>, kept: Kept) -> (History<Event, Shop>, Settlement) {
+  // 1. Restore with today's register in place of the backup's, and no holds yet.
+  no_holds = Holds<Int> { on_subjects: Map(), on_ranges: [] }
+  saved = Saved { ..backup, holds: no_holds, register: kept.register }
+  var history = History.restore(empty_views(), saved)
+
+  // 2. Make the corrections again. A hold would refuse them.
+  for position, entry in kept.corrected {
+    if position < history.entries.size and entry.event() is some(event) {
+      _ = history.correct(position, event)
+    }
+  }
+
+  // 3. Put today's holds in place.
+  history = History.restore(empty_views(), Saved { ..history.to_saved(), holds: kept.holds })
+
+  // 4. Settle last, since an erasure can't be undone.
+  settlement = history.settle()
+  (history, settlement)
+}
+
+fn back_up_and_restore() {
+  var history = History<Event, Shop>.new(empty_views())
+  history.append(:signed_up(6, "dna@example.com"))
+  history.append(:signed_up(7, "ann@example.com"))
+  history.append(:signed_up(8, "bob@example.com"))
+  history.record_request("R1", 6)
+  backup = json.encode(history.to_saved())
+
+  _ = history.withdraw_request("R1")
+  _ = history.correct(0, :signed_up(6, "dan@example.com"))
+  history.hold_subject("suit", 7)
+  history.record_request("R1", 7)
+  history.record_request("R2", 8)
+  kept = json.encode(kept_of(history, [0]))
+
+  (restored, _) = restore_backup(json.decode<Saved<Event>>(backup), json.decode<Kept>(kept))
+  Console.print("{restored.views["shop"].emails}")
+}
+```
+It prints:
+```
+["dan@example.com", "ann@example.com"]
+```
+
+- Don't use `record_register` for this. It only adds requests, so it would leave those that were withdrawn.
+- Events that came after the backup are lost, unless you've stored their entries and add them to its `entries` first. Drop the corrected positions of any that are lost, since new events will take them.
+- Anyone who was erased since the backup, and isn't now on the register, comes back. Only a corrected event that has since been given a stand-in keeps what that has, though it's no longer marked as one.
+- Step 2 fails if a correction would alter a protected total in the backup, and then nothing has been erased. Find out why before you go on, since settling without it could erase the event that it freed.
 
 ## Changing a saved type
 To change an event, an id or a view, give its record a new `version` and an `upgrade`, as `stet doc HOW.migrate` shows. A saved history, a register, an entry, a snapshot and the holds are written with the versions of the records in them, so a later release converts each old value once.
@@ -202,9 +277,8 @@ A **late event** is one that's appended about subjects on the register, open or 
 - When you read a receipt back, a list that's missing counts as empty. So `{}` reads as a complete receipt, and so does an unrelated object unless you use `json.decode_strict`.
 - After an `append`, store `history.entries[position]`, and not the event that you gave, which may have been erased.
 - After settling, overwrite each report's `erased` positions whatever its outcome, the rebuilt snapshots, and every view.
-- After a correction, overwrite that event, the rebuilt snapshots and every view, as you would after an erasure. Nothing remembers a correction, so make it again if you restore an older backup.
+- After a correction, overwrite that event, the rebuilt snapshots and every view, as you would after an erasure. Nothing remembers a correction, so keep its position for "Restoring a backup".
 - Nothing settles by itself. Call `settle` after you record requests or release a hold, and now and then for late events that were stored whole.
-- An old backup has an old register. So store `to_register()` apart from your backups, and after a restore, give it to `record_register` and settle. That only adds requests, so withdraw again any that were withdrawn since the backup.
 - A plain `erase` records no request, so new events about its subjects are stored whole unless they have one.
 - An earlier version of this package refuses the bytes that this one saves, and drops the register from its JSON.
 
@@ -256,7 +330,7 @@ The rules below are proved for every call that returns, whatever your events' an
 - Any stretch of the log can be held, even an empty one.
 - Placing a hold, or releasing a name, leaves all the other holds in force. No other call changes the holds, and none changes a held event.
 - Every view and snapshot is always just what replaying the retained events into your empty views gives.
-- `restore` accepts whatever `to_saved` returns, and gives back the same events, holds, snapshot positions and requests. It refuses only a snapshot that's past the end of the log. A hold that was placed after a backup isn't in it, so place it again before you erase or settle.
+- `restore` accepts whatever `to_saved` returns, and gives back the same events, holds, snapshot positions and requests. It refuses only a snapshot that's past the end of the log.
 
 **The register**
 - A request stays, in its place in the order, until it's withdrawn. Only `record_request` and `record_register` add one, and neither they nor withdrawing change an event.
@@ -287,6 +361,7 @@ The claims are beside the code. Those that span several calls are in proved.stet
 
 ## What's only tested
 - Writing a saved history, an entry, a snapshot, the holds, a register, a receipt, a settlement or a correction's report as JSON or bytes and reading it back, opening a history that an earlier version saved, and converting records that have a new version. The proof of saving stops at the plain data.
+- The steps for restoring a backup, taken together.
 - The order of the lists of holds, views and altered totals, and that they have no repeats.
 - The wording of a refusal or a `ReferenceTaken`, and the figures in a `SnapshotPastEnd`.
 - That a second settling repeats each open request's outcome word for word, and that it erases nothing if the history was saved and restored in between.

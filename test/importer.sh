@@ -6,6 +6,11 @@ package=$PWD
 folder=$(mktemp -d)
 trap 'rm -rf "$folder"' EXIT
 
+# The steps for restoring a backup that the tests try have to be README.md's own.
+steps() { sed -n '/^data Kept /,/^  (history, settlement)$/p' "$1"; }
+test -n "$(steps README.md)"
+test "$(steps README.md)" = "$(steps tests/restoring.tests)"
+
 stet new "$folder/shop" tool empty
 cd "$folder/shop"
 stet add "$package" acme/forget
@@ -20,4 +25,5 @@ R1 erased [3]: done
 store an anonymous payment of 300
 rebuilt [6], changed ["shop"]
 ["cat@example.com"]
-position -1 is outside the log'
+position -1 is outside the log
+["dan@example.com", "ann@example.com"]'

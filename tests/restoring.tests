@@ -1,22 +1,36 @@
-// Restoring a backup by README.md's steps.
+// Restoring a backup by README.md's steps. test/importer.sh checks that these are the same.
 import forget { Entry, HeldEvent, History, Holds, Register, Saved, Settlement }
+import json { Json }
 import ./customers { Event, Shop, empty_views, history_of, listed, report }
 
-data Kept { register: Register<Int> }
+// What's kept apart from the backups. `corrected` has the log's entry at each corrected position.
+data Kept { holds: Holds<Int>, register: Register<Int>, corrected: Map<Size, Entry<Event>> }
+Kept is Json { is_saved = true }
 
-fn restore_backup(backup: Saved<Event>, kept: Kept) -> (History<Event, Shop>, Settlement) {
-  var history = History.restore(empty_views(), backup)
-  history.record_register(kept.register)
-  settlement = history.settle()
-  for request in backup.register.requests {
-    if not kept.register.requests.has(request) { _ = history.withdraw_request(request.reference) }
-  }
-
-  (history, settlement)
+fn kept_of(history: History<Event, Shop>, corrected_positions: [Size]) -> Kept {
+  corrected = Map.of(corrected_positions, position => (position, history.entries[position]))
+  Kept { holds: history.holds, register: history.to_register(), corrected }
 }
 
-fn kept_of(history: History<Event, Shop>, _corrected: [Size]) -> Kept {
-  Kept { register: history.to_register() }
+fn restore_backup(backup: Saved<Event>, kept: Kept) -> (History<Event, Shop>, Settlement) {
+  // 1. Restore with today's register in place of the backup's, and no holds yet.
+  no_holds = Holds<Int> { on_subjects: Map(), on_ranges: [] }
+  saved = Saved { ..backup, holds: no_holds, register: kept.register }
+  var history = History.restore(empty_views(), saved)
+
+  // 2. Make the corrections again. A hold would refuse them.
+  for position, entry in kept.corrected {
+    if position < history.entries.size and entry.event() is some(event) {
+      _ = history.correct(position, event)
+    }
+  }
+
+  // 3. Put today's holds in place.
+  history = History.restore(empty_views(), Saved { ..history.to_saved(), holds: kept.holds })
+
+  // 4. Settle last, since an erasure can't be undone.
+  settlement = history.settle()
+  (history, settlement)
 }
 
 test "a hold, a withdrawal and a correction that came after the backup all stand" {
@@ -52,6 +66,17 @@ test "a reference that was reused and a hold that was released are as they are n
   expect restored.entries == [:original(:signed_up(7)), :blank]
   expect restored.holds.on_subjects.is_empty() and restored.holds.on_ranges.is_empty()
   expect listed(restored) == "R1 for 8 is done"
+}
+
+test "an event that was corrected and then held comes back corrected" {
+  var history = history_of([:referred([8, 9])])
+  backup = history.to_saved()
+  _ = history.correct(0, :referred([8]))
+  history.hold_subject("suit", 8)
+  history.record_request("R1", 9)
+
+  (restored, _) = restore_backup(backup, kept_of(history, [0]))
+  expect restored.to_saved() == history.to_saved()
 }
 
 // These are few, so that the changes meet each other.
