@@ -239,6 +239,4 @@ proof fn open_subjects_can_be_retried<Event: Erasable, State: View<Event>>(
 ) {
   require history.lists_open_positions(open, history.entries.size)
   claim history.can_retry(open)
-
-  prove every _, positions in open { positions.has(positions[0]) }
 }
