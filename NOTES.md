@@ -1,7 +1,7 @@
 # Notes
 
 ## Open questions about the spec
-None.
+- **Must old bytes open by themselves, if a record in them already had a second version?** Bytes without versions can't say which they have, any more than JSON can, so we read them as the first (rule 17). `stet check` then refuses such a shop's move to this version of the package, until it has rewritten its files as README.md says.
 
 ## Settled questions
 The owner has accepted each of these.
@@ -17,6 +17,7 @@ The owner has accepted each of these.
 - A correction that names someone whom the event didn't is refused, since they may have been erased. So a payment can be taken from the wrong customer, but not given to the right one.
 - A held event can't be corrected until its holds are released, even to repeat an earlier correction.
 - A stand-in may be corrected, and stays marked as a stand-in. A blank may not.
+- The points for the owner in REVIEWS.md stay as they are, apart from the steps for restoring a backup and writing an entry, a snapshot or the holds alone.
 
 ## Rules that must always hold
 1. Once my erasure is completed, no event or snapshot involves me.

@@ -266,7 +266,7 @@ A **refusal** is `:alters_totals`, which names each total with its value before 
 
 A **settlement** lists the `rebuilt_snapshots`, and its `requests` has a report for each one that was open. A report gives the `reference`, the positions `erased` for its subject, and an `outcome`: `:done`, `:held` with all of their remaining events, or `:refused` with what erasing them alone would now get. It gives no id or content, and can be written as JSON or bytes. But a refusal names your totals and their values, so don't name a total after a subject.
 
-Settling tries everyone together, and halves any group that's refused. It repeats that with those who are left, until nobody else can be erased. So if two subjects can only be erased together, and a third is refused, the two may be parted and refused too. You can still `erase` them together. If nothing has changed since a settling, the next erases nothing and gives each open request the same outcome, even after saving and restoring.
+Settling tries everyone together, and halves any group that's refused. It repeats that round with those who are left, until one erases nobody. So if two subjects can only be erased together, and a third is refused, the two may be parted and refused too. You can still `erase` them together. If nothing has changed since a settling, the next erases nothing and gives each open request the same outcome, even after saving and restoring.
 
 A **late event** is one that's appended about subjects on the register, open or done. It's erased for all of them together. But it's stored whole, which leaves their requests open, if a hold already covers it, its stand-in is bad, or a protected total would differ from what the whole event gives.
 
@@ -280,7 +280,7 @@ A **late event** is one that's appended about subjects on the register, open or 
 - After a correction, overwrite that event, the rebuilt snapshots and every view, as you would after an erasure. Nothing remembers a correction, so keep its position for "Restoring a backup".
 - Nothing settles by itself. Call `settle` after you record requests or release a hold, and now and then for late events that were stored whole.
 - A plain `erase` records no request, so new events about its subjects are stored whole unless they have one.
-- An earlier version of this package refuses the bytes that this one saves, and drops the register from its JSON.
+- A version of this package from before the register refuses the bytes that this one saves, and drops the register from its JSON.
 
 An erasure reads the whole log once, and replays it from the last snapshot before the first erased event. In test/large.stet, with a million events, 20 snapshots and 10,000 held subjects, erasing 50,000 subjects takes about a tenth of a second. Holds on ranges add little to that. But each call of `release_hold` reads all the holds, and `holds_on` all the ranges. And an event makes a new stand-in for each of its chosen subjects, so erasing thousands from one event takes quadratic time.
 

@@ -144,7 +144,7 @@ fn History.run_round(
   prove @register.subjects.has(waiting[0]) and not @is_cleared(waiting[0])
   proof open_subjects_can_be_retried(self, open)
   refused = @erase_by_halves(waiting, is_backward: round is :backward)
-  proof erasures_add_up(self, before, before)
+  proof erasures_add_up(self, before, before)  // Whoever was cleared still is.
   prove every subject in @register.subjects {
     @is_cleared(subject) or any pair in refused { pair.0 == subject }
   }

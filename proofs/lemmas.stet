@@ -1,4 +1,4 @@
-// Steps in the proofs about an erasure.
+// Steps in the proofs about erasing and settling.
 
 part of forget
 
