@@ -299,6 +299,8 @@ fn History.outcome_for(
 fn History.holds_on_requests(self) -> Map<Size, List<Text>> {
   claim @lists_holds_on_requests(result, @entries.size)
 
+  if @holds.on_subjects.is_empty() and @holds.on_ranges.is_empty() { return Map() }
+
   var holds = Map<Size, List<Text>>(), ranges = RangeSweep(@holds.on_ranges)
   for position, entry in @entries {
     invariant @lists_holds_on_requests(holds, position)
@@ -309,8 +311,19 @@ fn History.holds_on_requests(self) -> Map<Size, List<Text>> {
       }
     }
 
-    if not entry.concerns_any(@register.subjects) { continue }
-    names = @with_subject_holds(position, ranges.advance_to(position))
+    subjects = entry.subjects()
+    if not subjects.any(subject => @register.subjects.has(subject)) { continue }
+    by_range = ranges.advance_to(position)
+    prove every hold in @holds.on_ranges {
+      if hold.start <= position < hold.end { by_range.has(hold.name) }
+    }
+
+    // Few events are held, and this is quicker than listing no names.
+    if by_range.is_empty() and not subjects.any(subject => @holds.on_subjects.has(subject)) {
+      continue
+    }
+
+    names = @with_subject_holds(position, by_range)
     if not names.is_empty() { holds[position] = names }
   }
 
