@@ -153,9 +153,9 @@ One that can't be made changes nothing, and fails with a `CorrectionRefusal`, wh
 | Refusal | Reason |
 |-|-|
 | `:outside_log(position)` | The position is negative, or past the last event. |
-| `:held(event)` | The event is under a hold. This gives its `position` and its `holds`, as a receipt does. Correct it once they're released. |
+| `:held(event)` | The event is under a hold. This gives its `position` and its `holds`, as a receipt does. Until they're released, even a repeat of an earlier correction is refused. |
 | `:blanked(position)` | An erasure left no event there. A stand-in can be corrected, and is still marked as a stand-in. |
-| `:adds_subject(position)` | The corrected event names someone whom the one in the log doesn't, which could bring back someone who was erased. A correction may drop a subject, but then no correction can put them back. |
+| `:adds_subject(position)` | The corrected event names someone whom the one in the log doesn't, which could bring back someone who was erased. A correction may drop a subject, but then no correction can put them back. So an address that's the subject's id can't be corrected. |
 | `:alters_totals(totals)` | A protected total would be altered. Totals are compared and named as they are for an erasure. |
 
 ## Restoring a backup
@@ -247,8 +247,8 @@ Leave files from before the change as they are. But if an earlier version of thi
 | `preview(subjects)` | Gives the same receipt or refusal, and erases nothing. |
 | `correct(position, event)` | Puts the event in place of the one that's there, rebuilds the views and the later snapshots, and returns a report. |
 | `events_about(subjects)`, `snapshots_about(subjects)` | Return the positions of what involves them. A snapshot does if an event before it does. |
-| `hold_subject(name, subject)`, `hold_events(name, start, end)` | Keep a subject's events, or those from `start` up to but not including `end`, from being erased or corrected. An empty range places no hold. For one with no end, give `Size.largest()`. |
-| `release_hold(name)`, `holds_on(position)` | Release the holds with a name, and list those on an event. |
+| `hold_subject(name, subject)`, `hold_events(name, start, end)` | Keep a subject's events, or those from `start` up to but not including `end`, from being erased or corrected, even if they're appended later. An empty range places no hold. For one with no end, give `Size.largest()`. |
+| `release_hold(name)`, `holds_on(position)` | Release the holds with a name, returning whether there were any, and list those on an event. |
 | `take_snapshot()`, `drop_snapshot(position)` | Keep the views as they are now, and let them go. |
 | `views_at(position)` | Returns the views after that many events. |
 | `to_saved()`, `History.restore(empty_views, saved)` | Go to and from plain data, which can be written as JSON or bytes if your events can. It includes the register, which is empty if an earlier version saved it. |
@@ -272,6 +272,8 @@ A **late event** is one that's appended about subjects on the register, open or 
 
 ## What's left to you
 - The package believes `subjects` and `without`. It can't see a name in a field that they overlook.
+- A stand-in has to keep whatever later events need. If an order is blanked, the revenue that its later shipment would have counted is lost, with no refusal.
+- Restoring doesn't notice a damaged file that's still valid JSON.
 - The history is in memory, and the package does no I/O. After an erasure, overwrite the events and snapshots that the receipt lists, and every view, wherever you've stored them, including backups. Delete your copies of dropped snapshots too. Freed memory isn't wiped.
 - Don't go by `changed_views` to choose which views to overwrite. It compares them with `==` at the end of the log, so it misses one that held the subject only for a while, or whose Map or Set only changed its order. If any event was erased, it also lists every view that holds a NaN.
 - When you read a receipt back, a list that's missing counts as empty. So `{}` reads as a complete receipt, and so does an unrelated object unless you use `json.decode_strict`.
@@ -290,7 +292,7 @@ Settling takes one erasure if nobody is refused. Otherwise it goes in rounds, us
 
 Between rounds, settling follows any chain of subjects who each wait for another's erasure from an event that they share, in whatever order they come. In the same script, a shuffled chain of 1,000 referrals with bad stand-ins settles in about twice the time of trying each subject once, which is under 3 s for 100,000 events. A chain that's stopped partway by a refusal, or whose links are totals, can take a third round, and up to about ten times as long as trying each once. Subjects who wait for each other with no event in common, or who can only be erased together, can still take a round for every few of them, which is quadratic.
 
-Appending never replays the log. An event about nobody on the register costs one hash lookup for each of its subjects. A late event also reads the range holds and copies the views, which takes about 0.1 ms for a Map of 50,000 customers. `requests` reads the whole log, and `withdraw_request` the whole register, so withdrawing 50,000 one by one takes about 4 s.
+Appending never replays the log. An event about nobody on the register costs one hash lookup for each of its subjects. A late event also reads the range holds and copies the views, which takes about 0.1 ms for a Map of 50,000 customers, and took 16 ms beside a million addresses. `requests` reads the whole log, and `withdraw_request` the whole register, so withdrawing 50,000 one by one takes about 4 s.
 
 ## Calls that can stop your program
 Three calls panic on a bad argument, so check one that comes from outside.
