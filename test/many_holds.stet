@@ -1,5 +1,6 @@
 // Checks that the number of holds doesn't slow erasing or settling. Prints how long each one took.
-import forget { Erasable, History, Redaction, View }
+import forget { Erasable, History, Redaction }
+import /tests/unused { Unused }
 
 const event_count = 200_000
 const hold_count = 50_000
@@ -13,21 +14,18 @@ Visit is Erasable {
   fn without(self, _customer: Int) -> Redaction<Visit> { :blank }
 }
 
-data Unused {}
-
-Unused is View<Visit> {
-  fn apply(edit self, _event: Visit) {}
-  fn protected_totals(self) -> Map<Text, Int> { Map() }
-}
-
 // Every event is about customer 0.
-fn full_history() -> History<Visit, Unused> {
-  var history = History<Visit, Unused>.new(Map())
+fn full_history() -> History<Visit, Unused<Visit>> {
+  var history = History<Visit, Unused<Visit>>.new(Map())
   for _ in 0..event_count { history.append(Visit { customer: 0 }) }
   history
 }
 
-fn time_erasure(label: Str, take history: History<Visit, Unused>, held_count: Int) -> Duration {
+fn time_erasure(
+  label: Str,
+  take history: History<Visit, Unused<Visit>>,
+  held_count: Int,
+) -> Duration {
   start = Clock.monotonic()
   receipt = history.erase([0])
   took = Clock.monotonic() - start
@@ -36,7 +34,7 @@ fn time_erasure(label: Str, take history: History<Visit, Unused>, held_count: In
   took
 }
 
-fn time_settling(take history: History<Visit, Unused>, held_count: Int) -> Duration {
+fn time_settling(take history: History<Visit, Unused<Visit>>, held_count: Int) -> Duration {
   history.record_request("R1", 0)
   start = Clock.monotonic()
   settlement = history.settle()
@@ -58,7 +56,7 @@ type Layout =
   | on_other_subjects
 
 // Returns the number of events that are then held.
-fn place_holds(edit history: History<Visit, Unused>, layout: Layout) -> Int {
+fn place_holds(edit history: History<Visit, Unused<Visit>>, layout: Layout) -> Int {
   gap = event_count / hold_count
   for index in 0..hold_count {
     name = "case {index}"

@@ -1,8 +1,8 @@
 // Saving the register, with its history or alone.
-import bytes
 import forget { History, ReferenceTaken, Register, Request, Saved }
 import json
 import ./customers { Event, Shop, empty_views, history_of, listed, report }
+import ./helpers { reads_back }
 
 fn register_of(requests: [(Str, Int)]) -> Register<Int> {
   Register { requests: requests.map(((reference, subject)) => Request { reference, subject }) }
@@ -13,18 +13,14 @@ test "the register is saved and restored with the history, in order" {
   history.record_request("R2", 8)
   history.record_request("R1", 7)
   saved = history.to_saved()
-  expect json.decode<Saved<Event>>(json.encode(saved)) == saved
-  expect bytes.try_decode<Saved<Event>>(bytes.encode(saved)) == saved
+  expect reads_back(saved)
 
   var again = History<Event, Shop>.restore(empty_views(), saved)
   expect listed(again) == "R2 for 8 is done, R1 for 7 is open"
   expect again.record_request("R1", 8) fails ReferenceTaken { reference: "R1" }
 }
 
-test "any register reads back alone" (register: Register<Int>) {
-  expect json.decode<Register<Int>>(json.encode(register)) == register
-  expect bytes.try_decode<Register<Int>>(bytes.encode(register)) == register
-}
+test "any register reads back alone" (register: Register<Int>) { expect reads_back(register) }
 
 test "a register is written as just its references and ids, and isn't read without them" {
   expect json.encode(register_of([("R1", 7)])) == `{"requests":[{"reference":"R1","subject":7}]}`

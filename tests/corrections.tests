@@ -4,6 +4,7 @@ import forget {
   AlteredTotal, Correction, CorrectionRefusal, Erasable, HeldEvent, History, Redaction, Saved, View,
 }
 import json { Json }
+import ./helpers { reads_back }
 
 type Event =
   | signed_up(customer: Int, email: Text)
@@ -109,9 +110,8 @@ test "a corrected history is saved without the mistake, corrected again and eras
 test "a report can be saved, and gives only positions and the names of views" {
   var history = history_of([mistyped], snapshots: [1])
   correction = history.correct(0, corrected)
-  text = `{"rebuilt_snapshots":[1],"changed_views":["emails"]}`
-  expect json.encode(correction) == text and json.decode<Correction>(text) == correction
-  expect bytes.try_decode<Correction>(bytes.encode(correction)) == correction
+  expect json.encode(correction) == `{"rebuilt_snapshots":[1],"changed_views":["emails"]}`
+  expect reads_back(correction)
 }
 
 test "only the snapshots after the corrected event are rebuilt" {

@@ -1,5 +1,6 @@
-import forget { Erasable, History, Receipt, Redaction, View }
+import forget { Erasable, History, Receipt, Redaction }
 import ./shop { history_of }
+import ./unused { Unused }
 
 test "a subject's events are blanked or replaced, and the others stay where they are" {
   var history = history_of([:joined(:ann, "ann@mail"), :paid(:bob, 70), :paid(:ann, 500), :opened])
@@ -54,15 +55,8 @@ Letter is Erasable {
   }
 }
 
-data Unused {}
-
-Unused is View<Letter> {
-  fn apply(edit self, _event: Letter) {}
-  fn protected_totals(self) -> Map<Text, Int> { Map() }
-}
-
 test "a stand-in that keeps the subject, or names someone new, is refused" {
-  var history = History<Letter, Unused>.new(Map())
+  var history = History<Letter, Unused<Letter>>.new(Map())
   history.append(Letter { names: ["ann"], stand_in_names: [] })
   history.append(Letter { names: ["ann", "bob"], stand_in_names: ["bob", each("ann", "cat")] })
   before = copy history
@@ -71,7 +65,7 @@ test "a stand-in that keeps the subject, or names someone new, is refused" {
 }
 
 test "a stand-in can't bring back someone who was erased earlier" {
-  var history = History<Letter, Unused>.new(Map())
+  var history = History<Letter, Unused<Letter>>.new(Map())
   history.append(Letter { names: ["ann"], stand_in_names: [] })
   history.append(Letter { names: ["bob"], stand_in_names: ["ann"] })
   expect history.erase(["ann"]).is_complete()
@@ -80,7 +74,7 @@ test "a stand-in can't bring back someone who was erased earlier" {
 }
 
 test "the first bad stand-in is the one that's named, unless its event is held" {
-  var history = History<Letter, Unused>.new(Map())
+  var history = History<Letter, Unused<Letter>>.new(Map())
   for _ in 0..3 {
     history.append(Letter { names: ["ann"], stand_in_names: ["ann"] })
   }

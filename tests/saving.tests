@@ -2,6 +2,7 @@ import bytes
 import codec
 import forget { Entry, History, Holds, Receipt, Saved, SnapshotPastEnd }
 import json
+import ./helpers { reads_back }
 import ./shop { Event, Person, Report, empty_views, history_of }
 
 fn restored(saved: Saved<Event>) -> History<Event, Report> { History.restore(empty_views(), saved) }
@@ -18,8 +19,7 @@ test "a history reads back from JSON and from bytes, without what was erased" {
   saved = history.to_saved()
   text = json.encode(saved)
   expect not text.contains("ann") and text.contains("bob@mail")
-  expect json.decode<Saved<Event>>(text) == saved
-  expect bytes.try_decode<Saved<Event>>(bytes.encode(saved)) == saved
+  expect reads_back(saved)
 
   again = restored(saved)
   expect again.entries == history.entries and again.holds == history.holds
@@ -30,8 +30,7 @@ test "a receipt can be saved, and doesn't name its subject" {
   var history = history_of([:joined(:ann, "ann@mail"), :paid(:ann, 500)])
   history.hold_events("audit", 1, 2)
   receipt = history.erase([:ann])
-  expect json.decode<Receipt>(json.encode(receipt)) == receipt
-  expect bytes.try_decode<Receipt>(bytes.encode(receipt)) == receipt
+  expect reads_back(receipt)
   expect not json.encode(receipt).contains("ann")
 }
 
@@ -66,8 +65,7 @@ test "a hold on events that are still to come is in force after a restore" {
 test "any log and any holds read back" (entries: List<Entry<Event>>, holds: Holds<Person>) {
   saved = Saved<Event> { entries, snapshot_positions: [entries.size], holds }
   expect restored(saved).to_saved() == saved
-  expect json.decode<Saved<Event>>(json.encode(saved)) == saved
-  expect bytes.try_decode<Saved<Event>>(bytes.encode(saved)) == saved
+  expect reads_back(saved)
 }
 
 // A round trip would still pass if a field or a case were renamed, and left old files unreadable.

@@ -1,9 +1,9 @@
-import bytes
 import forget { HeldEvent, History, Saved, Settlement }
 import json
 import ./customers {
   Event, Shop, alters_revenue, empty_views, history_of, listed, repeated, report,
 }
+import ./helpers { reads_back }
 
 // Records R1 for the first customer, R2 for the second, and so on.
 fn record(edit history: History<Event, Shop>, customers: [Int]) {
@@ -78,8 +78,7 @@ test "a report can be saved, and names no subject" {
   history.hold_subject("lawsuit", 772)
   record(edit history, [771, 772, 773, 774])
   settlement = history.settle()
-  expect json.decode<Settlement>(json.encode(settlement)) == settlement
-  expect bytes.try_decode<Settlement>(bytes.encode(settlement)) == settlement
+  expect reads_back(settlement)
   expect not json.encode(settlement).contains("77")
 }
 

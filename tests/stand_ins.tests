@@ -1,6 +1,7 @@
 // Whom the program is asked about when an event has several subjects.
-import forget { Entry, Erasable, History, Redaction, View }
+import forget { Entry, Erasable, History, Redaction }
 import ./shop { Person }
+import ./unused { Unused }
 
 // Its stand-in records whom it was asked about. Ann's guest Bob leaves with her, and there's no
 // meeting without Cat.
@@ -18,15 +19,8 @@ Meeting is Erasable {
   }
 }
 
-data Unused {}
-
-Unused is View<Meeting> {
-  fn apply(edit self, _event: Meeting) {}
-  fn protected_totals(self) -> Map<Text, Int> { Map() }
-}
-
 fn erased(people: [Person], chosen: [Person]) -> Entry<Meeting> {
-  var history = History<Meeting, Unused>.new(Map())
+  var history = History<Meeting, Unused<Meeting>>.new(Map())
   history.append(Meeting { people })
   _ = history.erase(chosen)
   history.entries[0]

@@ -3,11 +3,7 @@ import bytes { Bytes }
 import forget { Entry, Erasable, History, Holds, Redaction, Snapshot, View }
 import json { Json }
 import ./customers { Event, Shop, history_of }
-
-fn reads_back<T: Json + Bytes<bytes.Anywhere> + Equal + Owned>(value: T) -> Bool {
-  json.try_decode<T>(json.encode(value)) == value
-    and bytes.try_decode<T>(bytes.encode(value)) == value
-}
+import ./helpers { reads_back }
 
 test "entries, a snapshot and the holds are each written alone, without whoever was erased" {
   var history = history_of([:signed_up(7), :paid(7, 1200), :paid(8, 300)])

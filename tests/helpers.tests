@@ -1,0 +1,9 @@
+// What the tests share, whichever events they use.
+import bytes { Bytes }
+import json { Json }
+
+// Whether a value is the same after it's written and read, both as JSON and as bytes.
+pub fn reads_back<T: Json + Bytes<bytes.Anywhere> + Equal + Owned>(value: T) -> Bool {
+  json.try_decode<T>(json.encode(value)) == value
+    and bytes.try_decode<T>(bytes.encode(value)) == value
+}
