@@ -2,6 +2,9 @@
 import bytes { Bytes }
 import json { Json }
 
+// A subject that isn't a number.
+pub type Person = ann | bob | cat
+
 // Whether a value is the same after it's written and read, both as JSON and as bytes.
 pub fn reads_back<T: Json + Bytes<bytes.Anywhere> + Equal + Owned>(value: T) -> Bool {
   json.try_decode<T>(json.encode(value)) == value

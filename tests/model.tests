@@ -4,7 +4,8 @@ import forget {
   AlteredTotal, Correction, CorrectionRefusal, HeldEvent, History, ListedRequest, Receipt,
   ReferenceTaken, Refusal, Register, Request, RequestOutcome, RequestReport, Settlement,
 }
-import ./shop { Event, Person, Report, empty_views, history_of }
+import ./helpers { Person }
+import ./shop { Event, Report, empty_views, history_of }
 
 // These are small so that positions coincide, and amounts cancel out.
 type Position = Int where 0 <= it <= 7

@@ -1,6 +1,6 @@
 // Which totals a refusal names, when there are several views with several totals each.
 import forget { AlteredTotal, Erasable, History, Redaction, View }
-import ./shop { Person }
+import ./helpers { Person }
 
 type Branch = north | south | west
 type Account = cash | credit

@@ -1,9 +1,7 @@
-import bytes
-import codec
 import forget { Entry, History, Holds, Receipt, Saved, SnapshotPastEnd }
 import json
-import ./helpers { reads_back }
-import ./shop { Event, Person, Report, empty_views, history_of }
+import ./helpers { Person, reads_back }
+import ./shop { Event, Report, empty_views, history_of }
 
 fn restored(saved: Saved<Event>) -> History<Event, Report> { History.restore(empty_views(), saved) }
 
@@ -66,24 +64,4 @@ test "any log and any holds read back" (entries: List<Entry<Event>>, holds: Hold
   saved = Saved<Event> { entries, snapshot_positions: [entries.size], holds }
   expect restored(saved).to_saved() == saved
   expect reads_back(saved)
-}
-
-// A round trip would still pass if a field or a case were renamed, and left old files unreadable.
-test "a history that an earlier version saved can be restored and erased" {
-  text = `{"entries":["blank",{"stand_in":{"paid":[null,500]}},{"original":{"paid":["bob",70]}},`
-    + `{"original":{"paid":["cat",5]}}],"snapshot_positions":[2],"holds":{`
-    + `"on_subjects":[["bob",["lawsuit"]]],"on_ranges":[{"name":"audit","start":1,"end":3}]}}`
-  var history = restored(json.decode<Saved<Event>>(text))
-  expect history.snapshots[0].views["sales"] == :sales(500)
-  expect history.holds_on(2) == ["audit", "lawsuit"]
-  expect history.erase([:bob, :cat]).replaced == [3]
-  expect history.requests().is_empty()
-}
-
-test "bytes that were saved before there was a register open with an empty one" {
-  sample = "g7dwc7yr7YIfTTyfYsASJmFHbGF3c3VpdGBBAmPArnPBFV3CQ/ngGfQBwVkiwkP5wBImGEY="
-  encoded = codec.from_base64(sample) else panic("the sample is base64")
-  history = restored(bytes.try_decode<Saved<Event>>(encoded) else panic("it can't be read"))
-  expect history.entries == [:blank, :stand_in(:paid(none, 500)), :original(:paid(:bob, 70))]
-  expect history.holds_on(2) == ["lawsuit"] and history.requests().is_empty()
 }

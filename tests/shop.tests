@@ -2,8 +2,7 @@
 import bytes { Bytes }
 import forget { Erasable, History, Redaction, View }
 import json { Json }
-
-pub type Person = ann | bob | cat
+import ./helpers { Person }
 
 pub type Event =
   | joined(who: Person, email: Text)

@@ -1,6 +1,6 @@
 // Whom the program is asked about when an event has several subjects.
 import forget { Entry, Erasable, History, Redaction }
-import ./shop { Person }
+import ./helpers { Person }
 import ./unused { Unused }
 
 // Its stand-in records whom it was asked about. Ann's guest Bob leaves with her, and there's no

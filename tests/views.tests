@@ -1,5 +1,6 @@
 import forget { History, Receipt, View }
-import ./shop { Event, Person, history_of }
+import ./helpers { Person }
+import ./shop { Event, history_of }
 
 test "views follow the log" {
   history = history_of([:joined(:ann, "ann@mail"), :paid(:ann, 500), :paid(:bob, 70)])

@@ -60,20 +60,20 @@ test "if any of a register's requests is refused, none is recorded, and the firs
   expect history.to_register() == register_of([("R1", 7)])
 }
 
-test "a restored backup forgets again once it's given the register" {
+test "a history that's given another's register settles as that one did" {
   var history = history_of([:signed_up(7), :paid(7, 1200), :signed_up(8)])
   history.take_snapshot()
-  backup = history.to_saved()
+  earlier = history.to_saved()
   history.record_request("R1", 7)
   settlement = history.settle()
   expect settlement.requests == [report("R1", [0, 1], :done)]
 
-  var restored = History<Event, Shop>.restore(empty_views(), backup)
+  var other = History<Event, Shop>.restore(empty_views(), earlier)
   register = json.decode<Register<Int>>(json.encode(history.to_register()))
-  restored.record_register(register)
-  expect listed(restored) == "R1 for 7 is open"
-  expect restored.settle() == settlement and restored.entries == history.entries
+  other.record_register(register)
+  expect listed(other) == "R1 for 7 is open"
+  expect other.settle() == settlement and other.entries == history.entries
 
-  restored.record_register(register)
-  expect restored.to_saved() == history.to_saved()
+  other.record_register(register)
+  expect other.to_saved() == history.to_saved()
 }
