@@ -1,66 +1,8 @@
-// Corrections, in a shop whose events have details that can be mistyped.
-import bytes { Bytes }
-import forget {
-  AlteredTotal, Correction, CorrectionRefusal, Erasable, HeldEvent, History, Redaction, Saved, View,
-}
-import json { Json }
+import bytes
+import forget { Correction, CorrectionRefusal, HeldEvent, History, Saved }
+import json
 import ./helpers { reads_back }
-
-type Event =
-  | signed_up(customer: Int, email: Text)
-  | paid(customer: Int?, cents: Int, memo: Text)
-  | referred(customers: List<Int>)
-
-Event is Json, Bytes
-
-Event is Erasable {
-  Subject = Int
-
-  fn subjects(self) -> List<Int> {
-    match self {
-      :signed_up(customer, _) | :paid(some(customer), _, _) => [customer]
-      :paid(none, _, _) => []
-      :referred(customers) => customers
-    }
-  }
-
-  fn without(self, customer: Int) -> Redaction<Event> {
-    match self {
-      :signed_up(_, _) => :blank
-      :paid(_, cents, _) => :stand_in(:paid(none, cents, ""))
-      :referred(customers) => :stand_in(:referred(customers.filter(other => other != customer)))
-    }
-  }
-}
-
-type Report = emails(List<Text>) | books(revenue: Int)
-
-Report is View<Event> {
-  fn apply(edit self, event: Event) {
-    match edit self {
-      :emails(emails) => if event is :signed_up(_, email) { emails.push(email) }
-      :books(revenue) => if event is :paid(_, cents, _) { revenue += cents }
-    }
-  }
-
-  fn protected_totals(self) -> Map<Text, Int> {
-    if self is :books(revenue) { Map.of_pairs([("revenue", revenue)]) } else { Map() }
-  }
-}
-
-fn empty_views() -> Map<Text, Report> {
-  Map.of_pairs([("emails", :emails([])), ("books", :books(0))])
-}
-
-fn history_of(events: [Event], snapshots: [Int]) -> History<Event, Report> {
-  var history = History<Event, Report>.new(empty_views())
-  for position in 0..=events.size {
-    if snapshots.has(position) { history.take_snapshot() }
-    if events.get(position) is some(event) { history.append(event) }
-  }
-
-  history
-}
+import ./shop { Event, Report, altered_revenue, empty_views, history_of }
 
 fn report(rebuilt_snapshots: [Size], changed_views: [Text]) -> Correction {
   Correction { rebuilt_snapshots, changed_views }
@@ -78,24 +20,20 @@ fn refusal_of(history: History<Event, Report>, position: Int, event: Event) -> C
   panic("the correction was made")
 }
 
-fn alters_revenue(before: Int, after: Int, position: Size) -> CorrectionRefusal {
-  :alters_totals([AlteredTotal { view: "books", total: "revenue", position, before, after }])
-}
-
 const mistyped: Event = :signed_up(7, "nan@example.com")
 const corrected: Event = :signed_up(7, "ann@example.com")
 
 test "a mistyped address is put right in the log, the view and the snapshot" {
-  var history = history_of([mistyped, :paid(7, 1200, "")], snapshots: [2])
+  var history = history_of([mistyped, :paid(7, 1200)], snapshots: [2])
   expect history.correct(0, corrected) == report([2], ["emails"])
   expect history.views["emails"] == :emails(["ann@example.com"])
   expect history.snapshots[0].views["emails"] == :emails(["ann@example.com"])
-  expect history.entries == [:original(corrected), :original(:paid(7, 1200, ""))]
-  expect history.views["books"] == :books(1200)
+  expect history.entries == [:original(corrected), :original(:paid(7, 1200))]
+  expect history.views["sales"] == :sales(1200)
 }
 
 test "a corrected history is saved without the mistake, corrected again and erased" {
-  var history = history_of([mistyped, :paid(7, 1200, "")], snapshots: [2])
+  var history = history_of([mistyped, :paid(7, 1200)], snapshots: [2])
   _ = history.correct(0, corrected)
   saved = json.encode(history.to_saved())
   expect not saved.contains("nan@example.com")
@@ -115,7 +53,7 @@ test "a report can be saved, and gives only positions and the names of views" {
 }
 
 test "only the snapshots after the corrected event are rebuilt" {
-  events: List<Event> = [corrected, :signed_up(8, "obb@example.com"), :paid(8, 300, "")]
+  events: List<Event> = [corrected, :signed_up(8, "obb@example.com"), :paid(8, 300)]
   var history = history_of(events, snapshots: [0, 1, 2, 3])
   before = copy history.snapshots
   expect history.correct(1, :signed_up(8, "bob@example.com")) == report([2, 3], ["emails"])
@@ -125,74 +63,77 @@ test "only the snapshots after the corrected event are rebuilt" {
 }
 
 fn two_payments() -> History<Event, Report> {
-  history_of([:paid(7, 1200, "boots"), :paid(8, 300, "scoks")], snapshots: [1])
+  history_of([:bought(7, 1200, "boots"), :bought(8, 300, "scoks")], snapshots: [1])
 }
 
 test "a payment's amount can't be corrected, but its memo can" {
   var history = two_payments()
-  expect refusal_of(history, 0, :paid(7, 1300, "boots")) == alters_revenue(1200, 1300, position: 1)
-  expect refusal_of(history, 1, :paid(8, 200, "scoks")) == alters_revenue(1500, 1400, position: 2)
-  expect history.correct(1, :paid(8, 300, "socks")) == report([], [])
-  expect history.entries[1] == :original(:paid(8, 300, "socks"))
+  expect refusal_of(history, 0, :bought(7, 1300, "boots"))
+    == :alters_totals(altered_revenue(1200, 1300, position: 1))
+  expect refusal_of(history, 1, :bought(8, 200, "scoks"))
+    == :alters_totals(altered_revenue(1500, 1400, position: 2))
+  expect history.correct(1, :bought(8, 300, "socks")) == report([], [])
+  expect history.entries[1] == :original(:bought(8, 300, "socks"))
 }
 
 test "a position outside the log is refused and named" {
   position = each(2, -1, Int.min_value(), Int.max_value())
   expect refusal_of(two_payments(), position, corrected) == :outside_log(position)
-  expect refusal_of(history_of([], snapshots: []), 0, corrected) == :outside_log(0)
+  expect refusal_of(history_of([]), 0, corrected) == :outside_log(0)
 }
 
 test "someone who was named by mistake is no longer found" {
-  var history = history_of([:referred([8, 9])], snapshots: [1])
-  expect history.correct(0, :referred([8])) == report([1], [])
+  var history = history_of([:introduced(8, 9)], snapshots: [1])
+  expect history.correct(0, :introduced(8, none)) == report([1], [])
   expect history.events_about([9]).is_empty() and history.snapshots_about([9]).is_empty()
   expect history.events_about([8]) == [0] and history.snapshots_about([8]) == [1]
 }
 
 test "a held event can't be corrected until all its holds are released" {
-  var history = history_of([:referred([8, 9])], snapshots: [1])
+  var history = history_of([:introduced(8, 9)], snapshots: [1])
   history.hold_subject("lawsuit", 9)
   history.hold_events("audit", 0, 1)
-  expect refusal_of(history, 0, :referred([8]))
+  expect refusal_of(history, 0, :introduced(8, none))
     == :held(HeldEvent { position: 0, holds: ["audit", "lawsuit"] })
 
   (first, last) = each(("audit", "lawsuit"), ("lawsuit", "audit"))
   expect history.release_hold(first)
-  expect refusal_of(history, 0, :referred([8])) == :held(HeldEvent { position: 0, holds: [last] })
+  expect refusal_of(history, 0, :introduced(8, none))
+    == :held(HeldEvent { position: 0, holds: [last] })
   expect history.release_hold(last)
-  expect history.correct(0, :referred([8])) == report([1], [])
+  expect history.correct(0, :introduced(8, none)) == report([1], [])
 }
 
 test "a hold on a later event doesn't stop a correction" {
-  var history = history_of([mistyped, :paid(7, 1200, "")], snapshots: [2])
+  var history = history_of([mistyped, :paid(7, 1200)], snapshots: [2])
   history.hold_events("audit", 1, 2)
   expect history.correct(0, corrected) == report([2], ["emails"])
 }
 
 test "a correction can't bring back someone who was erased" {
-  var history = history_of([mistyped, :paid(7, 1200, ""), :referred([8])], snapshots: [3])
+  var history = history_of([mistyped, :paid(7, 1200), :introduced(8, none)], snapshots: [3])
   expect history.erase([7]).is_complete()
   expect refusal_of(history, 0, corrected) == :blanked(0)
-  expect refusal_of(history, 1, :paid(7, 1200, "")) == :adds_subject(1)
-  expect refusal_of(history, 2, :referred([8, 7])) == :adds_subject(2)
+  expect refusal_of(history, 1, :paid(7, 1200)) == :adds_subject(1)
+  expect refusal_of(history, 2, :introduced(8, 7)) == :adds_subject(2)
 }
 
 test "a stand-in can be corrected, and is still marked as one" {
-  var history = history_of([:referred([8, 9])], snapshots: [])
+  var history = history_of([:introduced(8, 9)])
   _ = history.erase([8])
-  expect history.correct(0, :referred([])) == report([], [])
-  expect history.entries == [:stand_in(:referred([]))]
+  expect history.correct(0, :introduced(none, none)) == report([], [])
+  expect history.entries == [:stand_in(:introduced(none, none))]
 }
 
 test "a request stays open only if the corrected event names its subject" {
-  var history = history_of([:referred([8, 9])], snapshots: [])
+  var history = history_of([:introduced(8, 9)])
   history.record_request("R1", 8)
   history.record_request("R2", 9)
-  _ = history.correct(0, :referred([8]))
-  expect history.entries == [:original(:referred([8]))]
+  _ = history.correct(0, :introduced(8, none))
+  expect history.entries == [:original(:introduced(8, none))]
   expect history.requests().map(request => request.state) == [:open, :done]
   _ = history.settle()
-  expect history.entries == [:stand_in(:referred([]))]
+  expect history.entries == [:stand_in(:introduced(none, none))]
 }
 
 test "each refusal has a message" {
@@ -201,13 +142,13 @@ test "each refusal has a message" {
     :held(HeldEvent { position: 0, holds: ["audit"] }),
     :blanked(1),
     :adds_subject(2),
-    alters_revenue(1200, 1300, position: 1),
+    :alters_totals(altered_revenue(1200, 1300, position: 1)),
   ]
   expect refusals.map(refusal => "{refusal}") == [
     "position -1 is outside the log",
     "event 0 is held for audit",
     "event 1 was blanked",
     "the correction would add a subject to event 2",
-    "the correction would alter revenue in books from 1200 to 1300 at position 1",
+    "the correction would alter revenue in sales from 1200 to 1300 at position 1",
   ]
 }

@@ -4,19 +4,37 @@ import forget {
   AlteredTotal, Correction, CorrectionRefusal, HeldEvent, History, ListedRequest, Receipt,
   ReferenceTaken, Refusal, Register, Request, RequestOutcome, RequestReport, Settlement,
 }
-import ./helpers { Person }
-import ./shop { Event, Report, empty_views, history_of }
+import ./shop { Event, Report, ann, cat, empty_views, history_of }
 
 // These are small so that positions coincide, and amounts cancel out.
+type Person = Int where ann <= it <= cat
 type Position = Int where 0 <= it <= 7
 type FormPosition = Int where -1 <= it <= 12
 type Cents = i16 where -1 <= it <= 1
 type Case = audit | lawsuit
 type Reference = r1 | r2 | r3 | r4
 
+// The shop's events that the model covers, with amounts whose sum can't overflow.
+type Drawn =
+  | signed_up(Person, Text)
+  | paid(Person?, i16)
+  | voucher(Person, i16)
+  | introduced(Person?, Person?)
+  | opened
+
+fn Drawn.event(self) -> Event {
+  match self {
+    :signed_up(person, email) => :signed_up(person, email)
+    :paid(person, cents) => :paid(person, cents)
+    :voucher(person, cents) => :voucher(person, cents)
+    :introduced(by, friend) => :introduced(by, friend)
+    :opened => :opened
+  }
+}
+
 type Step =
-  | append(Event)
-  | tip(Person, Cents)
+  | append(Drawn)
+  | give_voucher(Person, Cents)
   | take_snapshot
   | drop_snapshot(Position)
   | hold_subject(Case, Person)
@@ -28,15 +46,15 @@ type Step =
   | record_register(List<(Reference, Person)>)
   | withdraw(Reference)
   | settle
-  | correct(FormPosition, Event)
+  | correct(FormPosition, Drawn)
 
-type ModelHold { name: Text, subject: Person?, positions: List<Int> }
+type ModelHold { name: Text, subject: Int?, positions: List<Int> }
 
 type Model {
   log: List<Event?> = [],
   snapshots: List<Size> = [],
   holds: List<ModelHold> = [],
-  requests: List<Request<Person>> = [],
+  requests: List<Request<Int>> = [],
 }
 
 type Outcome = done(Receipt) | refused(Refusal)
@@ -54,8 +72,8 @@ fn Model.views_at(self, end: Size) -> Map<Text, Report> {
 }
 
 fn Model.revenue_at(self, end: Size) -> Int {
-  @log[..end].sum(slot => if slot is some(:paid(_, cents) | :tipped(_, cents)) {
-    Int(cents)
+  @log[..end].sum(slot => if slot is some(:paid(_, cents) | :voucher(_, cents)) {
+    cents
   } else {
     0
   })
@@ -80,7 +98,7 @@ fn Model.changed_views(self, after: Model) -> List<Text> {
   names
 }
 
-fn Model.holds_on(self, position: Size, people: [Person]) -> List<Text> {
+fn Model.holds_on(self, position: Size, people: [Int]) -> List<Text> {
   var names = List<Text>()
   for hold in @holds {
     if hold.positions.has(position) or people.any(person => hold.subject == person) {
@@ -91,19 +109,20 @@ fn Model.holds_on(self, position: Size, people: [Person]) -> List<Text> {
   names.sorted()
 }
 
-fn anonymous(event: Event, chosen: [Person]) -> Event? {
+fn anonymous(event: Event, chosen: [Int]) -> Event? {
   match event {
     :paid(_, cents) => :paid(none, cents)
-    :referred(by, friend) => :referred(unless_chosen(by, chosen), unless_chosen(friend, chosen))
-    :joined(_, _) | :tipped(_, _) | :opened => none
+    :introduced(by, friend) => :introduced(unless_chosen(by, chosen), unless_chosen(friend, chosen))
+    :signed_up(_, _) | :voucher(_, _) | :opened => none
+    else => panic("no other event is drawn")
   }
 }
 
-fn unless_chosen(person: Person?, chosen: [Person]) -> Person? {
+fn unless_chosen(person: Int?, chosen: [Int]) -> Int? {
   if chosen.any(other => person == other) { none } else { person }
 }
 
-fn Model.erase(edit self, chosen: [Person]) -> Outcome {
+fn Model.erase(edit self, chosen: [Int]) -> Outcome {
   var after = copy self, receipt = Receipt {}
   for position, slot in @log {
     event = slot else continue
@@ -131,7 +150,7 @@ fn Model.erase(edit self, chosen: [Person]) -> Outcome {
   :done(receipt)
 }
 
-fn Model.events_about(self, person: Person) -> List<Size> {
+fn Model.events_about(self, person: Int) -> List<Size> {
   var positions = List<Size>()
   for position, slot in @log {
     if slot is some(event) and event.subjects().has(person) { positions.push(position) }
@@ -140,7 +159,7 @@ fn Model.events_about(self, person: Person) -> List<Size> {
   positions
 }
 
-fn Model.listed(self) -> List<ListedRequest<Person>> {
+fn Model.listed(self) -> List<ListedRequest<Int>> {
   @requests.map(request => ListedRequest {
     reference: request.reference,
     subject: request.subject,
@@ -149,7 +168,7 @@ fn Model.listed(self) -> List<ListedRequest<Person>> {
 }
 
 // Returns the reference that's refused, if any is.
-fn Model.record(edit self, requests: [Request<Person>]) -> Text? {
+fn Model.record(edit self, requests: [Request<Int>]) -> Text? {
   var all = copy @requests
   for request in requests {
     if all.any(other => other.reference == request.reference and other != request) {
@@ -199,7 +218,7 @@ fn Model.settle(edit self, left_out: [Text]) -> Settlement {
   Settlement { requests, rebuilt_snapshots: receipt.rebuilt_snapshots }
 }
 
-fn Model.outcome_for(self, person: Person) -> RequestOutcome {
+fn Model.outcome_for(self, person: Int) -> RequestOutcome {
   if @events_about(person).is_empty() { return :done }
   var alone = copy self
   match alone.erase([person]) {
@@ -236,9 +255,11 @@ fn taken_reference(record: fn() fails ReferenceTaken) -> Text? {
 
 fn take_step(edit history: History<Event, Report>, edit model: Model, step: Step) {
   match step {
-    :append(event) => { expect history.append(event) == model.append(event) }
-    :tip(person, cents) => {
-      expect history.append(:tipped(person, cents)) == model.append(:tipped(person, cents))
+    :append(drawn) => {
+      expect history.append(drawn.event()) == model.append(drawn.event())
+    }
+    :give_voucher(person, cents) => {
+      expect history.append(:voucher(person, cents)) == model.append(:voucher(person, cents))
     }
     :take_snapshot => {
       expect history.take_snapshot() == model.log.size
@@ -276,7 +297,7 @@ fn take_step(edit history: History<Event, Report>, edit model: Model, step: Step
       expect taken == model.record([Request { reference: reference.name, subject }])
     }
     :record_register(pairs) => {
-      requests = pairs.map(pair => Request { reference: pair.0.name, subject: pair.1 })
+      requests = pairs.map(pair => Request<Int> { reference: pair.0.name, subject: pair.1 })
       taken = taken_reference(() => history.record_register(Register { requests }))
       expect taken == model.record(requests)
     }
@@ -290,7 +311,8 @@ fn take_step(edit history: History<Event, Report>, edit model: Model, step: Step
       refused = settlement.requests.filter(report => report.outcome is :refused(_))
       expect settlement == model.settle(left_out: refused.map(report => report.reference))
     }
-    :correct(position, event) => {
+    :correct(position, drawn) => {
+      event = drawn.event()
       outcome: CorrectionOutcome = :done(history.correct(position, event)) catch refusal {
         :refused(refusal)
       }
@@ -320,14 +342,14 @@ test "a history agrees with the model after every step" (steps: List<Step>) {
   }
 }
 
-type FewEvents = List<Event> where it.size <= 6
+type FewEvents = List<Drawn> where it.size <= 6
 type FewSteps = List<Step> where it.size <= 6
 
 // A random correction seldom fits the event at its position, so this tries one at all of them.
 test "a correction at any position agrees with the model" (
   events: FewEvents,
   steps: FewSteps,
-  corrected: Event,
+  corrected: Drawn,
 ) {
   var history = history_of([]), model = Model {}
   for position, event in events {

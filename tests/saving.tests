@@ -1,22 +1,22 @@
 import forget { Entry, History, Holds, Receipt, Saved, SnapshotPastEnd }
 import json
-import ./helpers { Person, reads_back }
-import ./shop { Event, Report, empty_views, history_of }
+import ./helpers { reads_back }
+import ./shop { Event, Report, ann, bob, empty_views, history_of }
 
 fn restored(saved: Saved<Event>) -> History<Event, Report> { History.restore(empty_views(), saved) }
 
 test "a history reads back from JSON and from bytes, without what was erased" {
-  var history = history_of([:joined(:ann, "ann@mail"), :joined(:bob, "bob@mail")])
+  var history = history_of([:signed_up(ann, "ann@mail"), :signed_up(bob, "bob@mail")])
   history.take_snapshot()
-  history.append(:paid(:ann, 500))
+  history.append(:paid(ann, 500))
   history.take_snapshot()
-  history.hold_subject("lawsuit", :bob)
+  history.hold_subject("lawsuit", bob)
   history.hold_events("audit", 1, 2)
-  _ = history.erase([:ann])
+  _ = history.erase([ann])
 
   saved = history.to_saved()
   text = json.encode(saved)
-  expect not text.contains("ann") and text.contains("bob@mail")
+  expect not text.contains("ann") and not text.contains("{ann}") and text.contains("bob@mail")
   expect reads_back(saved)
 
   again = restored(saved)
@@ -25,11 +25,11 @@ test "a history reads back from JSON and from bytes, without what was erased" {
 }
 
 test "a receipt can be saved, and doesn't name its subject" {
-  var history = history_of([:joined(:ann, "ann@mail"), :paid(:ann, 500)])
+  var history = history_of([:signed_up(ann, "ann@mail"), :paid(ann, 500)])
   history.hold_events("audit", 1, 2)
-  receipt = history.erase([:ann])
+  receipt = history.erase([ann])
   expect reads_back(receipt)
-  expect not json.encode(receipt).contains("ann")
+  expect not json.encode(receipt).contains("ann") and not json.encode(receipt).contains("{ann}")
 }
 
 test "snapshot positions may be out of order or repeated, but not past the end" {
@@ -52,16 +52,19 @@ test "a hold on events that are still to come is in force after a restore" {
   start = each(8, 1000)
   var history = history_of([])
   history.hold_events("audit", start, start + 1)
-  history.hold_subject("lawsuit", :bob)
+  history.hold_subject("lawsuit", bob)
   history = restored(json.decode<Saved<Event>>(json.encode(history.to_saved())))
 
-  for _ in 0..=start { history.append(:paid(:ann, 1)) }
-  history.append(:paid(:bob, 1))
-  expect history.erase([:ann, :bob]).held_events.map(held => held.position) == [start, start + 1]
+  for _ in 0..=start { history.append(:paid(ann, 1)) }
+  history.append(:paid(bob, 1))
+  expect history.erase([ann, bob]).held_events.map(held => held.position) == [start, start + 1]
 }
 
-test "any log and any holds read back" (entries: List<Entry<Event>>, holds: Holds<Person>) {
+test "any log and any holds read back" (entries: List<Entry<Event>>, holds: Holds<Int>) {
   saved = Saved<Event> { entries, snapshot_positions: [entries.size], holds }
-  expect restored(saved).to_saved() == saved
   expect reads_back(saved)
+
+  // Drawn amounts could overflow the revenue.
+  views = empty_views().filter((name, _) => name != "sales")
+  expect History.restore(views, saved).to_saved() == saved
 }

@@ -1,54 +1,64 @@
-// The small shop whose history the tests use.
+// The shop whose history the tests use. Its customers are numbers.
 import bytes { Bytes }
-import forget { Erasable, History, Redaction, View }
+import forget { AlteredTotal, Erasable, History, Redaction, View }
 import json { Json }
-import ./helpers { Person }
+
+// These are long enough to search for in what's saved.
+pub const ann = 701
+pub const bob = 702
+pub const cat = 703
 
 pub type Event =
-  | joined(who: Person, email: Text)
-  | paid(who: Person?, cents: i16)
-  // A tip is blanked, which is a mistake, since it counts toward a protected total.
-  | tipped(who: Person, cents: i16)
-  | referred(by: Person?, friend: Person?)
+  | signed_up(customer: Int, email: Text)
+  | paid(customer: Int?, cents: Int)
+  // This is a payment with a memo, which its stand-in leaves out.
+  | bought(customer: Int?, cents: Int, memo: Text)
+  // A voucher is blanked, which loses its amount.
+  | voucher(customer: Int, cents: Int)
+  // An introduction's stand-in keeps its other customer.
+  | introduced(by: Int?, friend: Int?)
   | opened
 
 Event is Json, Bytes
 
 pub Event is Erasable {
-  Subject = Person
+  Subject = Int
 
-  fn subjects(self) -> List<Person> {
+  fn subjects(self) -> List<Int> {
     match self {
-      :joined(who, _) | :tipped(who, _) => [who]
-      :paid(who, _) => known([who])
-      :referred(by, friend) => known([by, friend])
+      :signed_up(customer, _) | :voucher(customer, _) => [customer]
+      :paid(customer, _) | :bought(customer, _, _) => known([customer])
+      :introduced(by, friend) => known([by, friend])
       :opened => []
     }
   }
 
-  fn without(self, subject: Person) -> Redaction<Event> {
+  fn without(self, subject: Int) -> Redaction<Event> {
     match self {
-      :joined(_, _) | :tipped(_, _) | :opened => :blank
+      :signed_up(_, _) | :voucher(_, _) | :opened => :blank
       :paid(_, cents) => :stand_in(:paid(none, cents))
-      :referred(by, friend) => :stand_in(:referred(hide(by, subject), hide(friend, subject)))
+      :bought(_, cents, _) => :stand_in(:bought(none, cents, ""))
+      :introduced(by, friend) => :stand_in(:introduced(hide(by, subject), hide(friend, subject)))
     }
   }
 }
 
-fn hide(person: Person?, subject: Person) -> Person? {
-  if person == subject { none } else { person }
+fn hide(customer: Int?, subject: Int) -> Int? {
+  if customer == subject { none } else { customer }
 }
 
-fn known(people: [Person?]) -> List<Person> { people.filter_map(person => person) }
+fn known(customers: [Int?]) -> List<Int> { customers.filter_map(customer => customer) }
 
-pub type Report = sales(Int) | emails(List<Text>) | referrers(List<Person>)
+pub type Report = sales(Int) | emails(List<Text>) | introducers(List<Int>)
 
 pub Report is View<Event> {
   fn apply(edit self, event: Event) {
     match edit self {
-      :sales(total) => if event is :paid(_, cents) | :tipped(_, cents) { total += cents }
-      :emails(emails) => if event is :joined(_, email) { emails.push(email) }
-      :referrers(people) => if event is :referred(some(by), _) { people.push(by) }
+      :sales(total) => if event is :paid(_, cents) | :bought(_, cents, _) | :voucher(_, cents) {
+        total += cents
+      }
+      :emails(emails) => if event is :signed_up(_, email) { emails.push(email) }
+      :introducers(customers) => if event is :introduced(some(by), _) { customers.push(by) }
     }
   }
 
@@ -58,11 +68,21 @@ pub Report is View<Event> {
 }
 
 pub fn empty_views() -> Map<Text, Report> {
-  Map.of_pairs([("sales", :sales(0)), ("emails", :emails([])), ("referrers", :referrers([]))])
+  Map.of_pairs([("sales", :sales(0)), ("emails", :emails([])), ("introducers", :introducers([]))])
 }
 
-pub fn history_of(events: [Event]) -> History<Event, Report> {
+// Takes a snapshot at each of the positions in `snapshots`.
+pub fn history_of(events: [Event], snapshots: [Int] = []) -> History<Event, Report> {
   var history = History<Event, Report>.new(empty_views())
-  for event in events { history.append(event) }
+  for position in 0..=events.size {
+    if snapshots.has(position) { history.take_snapshot() }
+    if events.get(position) is some(event) { history.append(event) }
+  }
+
   history
+}
+
+// What a refusal names when only the revenue would change.
+pub fn altered_revenue(before: Int, after: Int, position: Size) -> List<AlteredTotal> {
+  [AlteredTotal { view: "sales", total: "revenue", position, before, after }]
 }

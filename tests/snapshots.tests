@@ -1,11 +1,11 @@
 import forget { History }
-import ./shop { Event, Report, empty_views, history_of }
+import ./shop { Event, Report, ann, bob, cat, empty_views, history_of }
 
 // Has snapshots at positions 0 to 3, and Ann joins at position 1.
 fn history_with_snapshots() -> History<Event, Report> {
   var history = history_of([])
   history.take_snapshot()
-  for event in [Event.joined(:bob, "bob@mail"), :joined(:ann, "ann@mail"), :paid(:bob, 70)] {
+  for event in [Event.signed_up(bob, "bob@mail"), :signed_up(ann, "ann@mail"), :paid(bob, 70)] {
     history.append(event)
     history.take_snapshot()
   }
@@ -15,14 +15,14 @@ fn history_with_snapshots() -> History<Event, Report> {
 
 test "only the snapshots after a subject's first event involve them" {
   history = history_with_snapshots()
-  expect history.snapshots_about([:ann]) == [2, 3]
-  expect history.snapshots_about([:cat]).is_empty()
+  expect history.snapshots_about([ann]) == [2, 3]
+  expect history.snapshots_about([cat]).is_empty()
 }
 
 test "those snapshots are rebuilt at the same positions" {
   var history = history_with_snapshots()
-  expect history.erase([:ann]).rebuilt_snapshots == [2, 3]
-  expect history.snapshots_about([:ann]).is_empty()
+  expect history.erase([ann]).rebuilt_snapshots == [2, 3]
+  expect history.snapshots_about([ann]).is_empty()
   expect history.snapshots.map(snapshot => snapshot.position) == [0, 1, 2, 3]
   expect history.snapshots[1..].all(snapshot => snapshot.views["emails"] == :emails(["bob@mail"]))
   expect history.snapshots[2].views["sales"] == :sales(0)

@@ -3,7 +3,7 @@ import bytes { Bytes }
 import forget { Entry, Erasable, History, Holds, Redaction, Snapshot, View }
 import json { Json }
 import ./customers { Event, Shop, history_of }
-import ./helpers { reads_back }
+import ./helpers { Person, reads_back }
 
 test "entries, a snapshot and the holds are each written alone, without whoever was erased" {
   var history = history_of([:signed_up(7), :paid(7, 1200), :paid(8, 300)])
@@ -27,10 +27,11 @@ test "every field that a history shows reads back, alone or in a list" (
   snapshots: List<Snapshot<Shop>>,
   by_number: Holds<Int>,
   by_name: Holds<Text>,
+  by_case: Holds<Person>,
 ) {
   expect reads_back(entries) and entries.all(entry => reads_back(entry))
   expect reads_back(snapshots) and snapshots.all(snapshot => reads_back(snapshot))
-  expect reads_back(by_number) and reads_back(by_name)
+  expect reads_back(by_number) and reads_back(by_name) and reads_back(by_case)
 }
 
 // No format can write this, since its field is private and it has no line.
