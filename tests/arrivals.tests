@@ -1,24 +1,25 @@
 import forget { HeldEvent, History, Saved }
 import json
-import ./customers { Event, Shop, alters_revenue, empty_views, history_of, listed, report }
+import ./helpers { report }
+import ./shop { Event, altered_revenue, empty_views, history_of, listed, sign_up }
 
 test "late events are erased as they arrive, until the request is withdrawn" {
-  var history = history_of([:signed_up(7), :paid(7, 1200), :signed_up(8)])
+  var history = history_of([sign_up(7), :paid(7, 1200), sign_up(8)])
   history.take_snapshot()
   history.record_request("R1", 7)
   _ = history.settle()
   expect history.append(:paid(7, 300)) == 3
-  expect history.append(:signed_up(7)) == 4
+  expect history.append(sign_up(7)) == 4
   expect history.entries[3..] == [:stand_in(:paid(none, 300)), :blank]
-  expect history.views["shop"] == Shop { members: [8], revenue: 1500 }
+  expect history.views["emails"] == :emails(["8@mail"]) and history.views["sales"] == :sales(1500)
   expect listed(history) == "R1 for 7 is done"
 
   expect history.withdraw_request("R1")
   expect not history.withdraw_request("R1")
   saved = json.encode(history.to_saved())
   expect not saved.contains("R1") and not saved.contains("7")
-  expect history.append(:signed_up(7)) == 5
-  expect history.entries[5] == :original(:signed_up(7))
+  expect history.append(sign_up(7)) == 5
+  expect history.entries[5] == :original(sign_up(7))
 }
 
 test "a subject stays on the register while any of their requests does" {
@@ -26,12 +27,12 @@ test "a subject stays on the register while any of their requests does" {
   history.record_request("R1", 7)
   history.record_request("R2", 7)
   expect history.withdraw_request(each("R1", "R2"))
-  history.append(:signed_up(7))
+  history.append(sign_up(7))
   expect history.entries == [:blank]
 }
 
 test "a late event that's held is stored whole, and is settled after the release" {
-  var history = history_of([:signed_up(7), :paid(7, 1200)])
+  var history = history_of([sign_up(7), :paid(7, 1200)])
   history.hold_events("audit", 1, 3)
   history.record_request("R1", 7)
   held = HeldEvent { position: 1, holds: ["audit"] }
@@ -45,7 +46,7 @@ test "a late event that's held is stored whole, and is settled after the release
   expect history.release_hold("audit")
   expect listed(history) == "R1 for 7 is open"
   expect history.settle().requests == [report("R1", [1, 2], :done)]
-  expect history.views["shop"].revenue == 1350
+  expect history.views["sales"] == :sales(1350)
 }
 
 test "a late event that a total needs is stored whole, and reopens the request" {
@@ -53,13 +54,14 @@ test "a late event that a total needs is stored whole, and reopens the request" 
   history.record_request("R1", 7)
   expect listed(history) == "R1 for 7 is done"
   history.append(:voucher(7, 500))
-  expect history.views["shop"].revenue == 500 and listed(history) == "R1 for 7 is open"
-  expect history.settle().requests == [report("R1", [], alters_revenue(500, 0, position: 1))]
+  expect history.views["sales"] == :sales(500) and listed(history) == "R1 for 7 is open"
+  expect history.settle().requests
+    == [report("R1", [], :refused(:alters_totals(altered_revenue(500, 0, position: 1))))]
 
   history.append(:voucher(7, -500))
   expect history.entries == [:original(:voucher(7, 500)), :original(:voucher(7, -500))]
   expect history.settle().requests == [report("R1", [0, 1], :done)]
-  expect history.views["shop"].revenue == 0
+  expect history.views["sales"] == :sales(0)
 }
 
 test "a late event is stored whole if its stand-in is bad, or its subject is held" {
@@ -67,15 +69,15 @@ test "a late event is stored whole if its stand-in is bad, or its subject is hel
   history.record_request("R1", 7)
   history.append(:note(7))
   history.hold_subject("lawsuit", 7)
-  history.append(:signed_up(7))
-  expect history.entries == [:original(:note(7)), :original(:signed_up(7))]
+  history.append(sign_up(7))
+  expect history.entries == [:original(:note(7)), :original(sign_up(7))]
   expect listed(history) == "R1 for 7 is open"
 }
 
 test "restoring erases nothing, and late events are still erased afterward" {
-  var history = history_of([:signed_up(7)])
+  var history = history_of([sign_up(7)])
   history.record_request("R1", 7)
   history = History.restore(empty_views(), history.to_saved())
-  history.append(:signed_up(7))
-  expect history.entries == [:original(:signed_up(7)), :blank]
+  history.append(sign_up(7))
+  expect history.entries == [:original(sign_up(7)), :blank]
 }

@@ -1,8 +1,8 @@
 import forget { ReferenceTaken }
-import ./customers { history_of, listed }
+import ./shop { history_of, listed, sign_up }
 
 test "recording erases nothing, and repeating it changes nothing" {
-  var history = history_of([:signed_up(7), :paid(7, 1200), :signed_up(8)])
+  var history = history_of([sign_up(7), :paid(7, 1200), sign_up(8)])
   before = copy history.entries
   history.record_request("R1", 7)
   history.record_request("R1", 7)
@@ -18,7 +18,7 @@ test "a reference that's taken for another subject is refused and named" {
 }
 
 test "a plain erasure records no request, but can leave one done" {
-  var history = history_of([:signed_up(7), :signed_up(8), :signed_up(9)])
+  var history = history_of([sign_up(7), sign_up(8), sign_up(9)])
   history.record_request("R1", 7)
   history.record_request("R2", 8)
   history.record_request("R3", 7)
@@ -27,7 +27,7 @@ test "a plain erasure records no request, but can leave one done" {
 }
 
 test "withdrawing keeps the other requests in order, and frees the reference" {
-  var history = history_of([:signed_up(7)])
+  var history = history_of([sign_up(7)])
   for (reference, customer) in [("R4", 7), ("R3", 8), ("R2", 7), ("R1", 9)] {
     history.record_request(reference, customer)
   }

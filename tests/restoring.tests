@@ -1,7 +1,11 @@
 // Restoring a backup by README.md's steps. test/importer.sh checks that these are the same.
 import forget { Entry, HeldEvent, History, Holds, Register, Saved, Settlement }
 import json { Json }
-import ./customers { Event, Shop, empty_views, history_of, listed, report }
+import ./helpers { report }
+import ./shop { Event, Report, empty_views, history_of, listed, sign_up }
+
+// README.md's name for the views' type.
+type Shop = Report
 
 // What's kept apart from the backups. `corrected` has the log's entry at each corrected position.
 data Kept { holds: Holds<Int>, register: Register<Int>, corrected: Map<Size, Entry<Event>> }
@@ -34,11 +38,11 @@ fn restore_backup(backup: Saved<Event>, kept: Kept) -> (History<Event, Shop>, Se
 }
 
 test "a hold, a withdrawal and a correction that came after the backup all stand" {
-  var history = history_of([:signed_up(7), :signed_up(6), :referred([8, 9]), :signed_up(5)])
+  var history = history_of([sign_up(7), sign_up(6), :met([8, 9]), sign_up(5)])
   history.record_request("R1", 6)
   backup = history.to_saved()
   expect history.withdraw_request("R1")
-  _ = history.correct(2, :referred([8]))
+  _ = history.correct(2, :met([8]))
   history.hold_subject("suit", 7)
   history.record_request("R2", 7)
   history.record_request("R3", 9)
@@ -46,7 +50,7 @@ test "a hold, a withdrawal and a correction that came after the backup all stand
 
   (restored, settlement) = restore_backup(backup, kept_of(history, [2]))
   expect restored.entries
-    == [:original(:signed_up(7)), :original(:signed_up(6)), :original(:referred([8])), :blank]
+    == [:original(sign_up(7)), :original(sign_up(6)), :original(:met([8])), :blank]
 
   held = HeldEvent { position: 0, holds: ["suit"] }
   expect settlement.requests == [report("R2", [], :held([held])), report("R4", [3], :done)]
@@ -54,7 +58,7 @@ test "a hold, a withdrawal and a correction that came after the backup all stand
 }
 
 test "a reference that was reused and a hold that was released are as they are now" {
-  var history = history_of([:signed_up(7), :signed_up(8)])
+  var history = history_of([sign_up(7), sign_up(8)])
   history.record_request("R1", 7)
   history.hold_events("audit", 1, 2)
   backup = history.to_saved()
@@ -63,15 +67,15 @@ test "a reference that was reused and a hold that was released are as they are n
   expect history.release_hold("audit")
 
   (restored, _) = restore_backup(backup, kept_of(history, []))
-  expect restored.entries == [:original(:signed_up(7)), :blank]
+  expect restored.entries == [:original(sign_up(7)), :blank]
   expect restored.holds.on_subjects.is_empty() and restored.holds.on_ranges.is_empty()
   expect listed(restored) == "R1 for 8 is done"
 }
 
 test "an event that was corrected and then held comes back corrected" {
-  var history = history_of([:referred([8, 9])])
+  var history = history_of([:met([8, 9])])
   backup = history.to_saved()
-  _ = history.correct(0, :referred([8]))
+  _ = history.correct(0, :met([8]))
   history.hold_subject("suit", 8)
   history.record_request("R1", 9)
 
@@ -87,31 +91,31 @@ type Name = first | second
 type Change =
   | sign_up(Customer)
   | pay(Customer)
-  | refer(Customer, Customer)
+  | meet(Customer, Customer)
   | take_snapshot
   | hold_subject(Name, Customer)
   | hold_event(Name, Position)
   | release(Name)
   | record(Name, Customer)
   | withdraw(Name)
-  | drop_from_referral(Position, Customer)
+  | drop_from_meeting(Position, Customer)
   | erase(Customer)
   | settle
 
 fn make(change: Change, edit history: History<Event, Shop>, edit corrected: List<Size>) {
   match change {
-    :sign_up(customer) => history.append(:signed_up(customer))
+    :sign_up(customer) => history.append(sign_up(customer))
     :pay(customer) => history.append(:paid(customer, 100))
-    :refer(by, friend) => history.append(:referred([by, friend]))
+    :meet(by, friend) => history.append(:met([by, friend]))
     :take_snapshot => history.take_snapshot()
     :hold_subject(name, customer) => history.hold_subject(name.name, customer)
     :hold_event(name, position) => history.hold_events(name.name, position, position + 1)
     :release(name) => _ = history.release_hold(name.name)
     :record(name, customer) => history.record_request(name.name, customer) catch _ {}
     :withdraw(name) => _ = history.withdraw_request(name.name)
-    :drop_from_referral(position, customer) => {
-      :original(:referred(named)) = (history.entries.get(position) else return) else return
-      _ = history.correct(position, :referred(named.filter(other => other != customer))) catch _ {
+    :drop_from_meeting(position, customer) => {
+      :original(:met(named)) = (history.entries.get(position) else return) else return
+      _ = history.correct(position, :met(named.filter(other => other != customer))) catch _ {
         return
       }
 
@@ -126,7 +130,7 @@ test "whatever came after a backup, restoring it erases just what's now to be er
   earlier: List<Change>,
   later: List<Change>,
 ) {
-  var history = history_of([:referred([0, 1]), :signed_up(2), :referred([2, 3])])
+  var history = history_of([:met([0, 1]), sign_up(2), :met([2, 3])])
   var corrected = List<Size>()
   for change in earlier { make(change, edit history, edit corrected) }
   backup = history.to_saved()

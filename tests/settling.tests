@@ -1,38 +1,35 @@
 import forget { HeldEvent, History, Saved, Settlement }
 import json
-import ./customers {
-  Event, Shop, alters_revenue, empty_views, history_of, listed, repeated, report,
-}
-import ./helpers { reads_back }
+import ./helpers { reads_back, repeated, report }
+import ./shop { Event, Report, altered_revenue, empty_views, history_of, listed, sign_up }
 
 // Records R1 for the first customer, R2 for the second, and so on.
-fn record(edit history: History<Event, Shop>, customers: [Int]) {
+fn record(edit history: History<Event, Report>, customers: [Int]) {
   for index, customer in customers { history.record_request("R{index + 1}", customer) }
 }
 
 test "settling erases an open request's subject, and then has nothing to report" {
-  var history = history_of([:signed_up(7), :paid(7, 1200), :signed_up(8)])
+  var history = history_of([sign_up(7), :paid(7, 1200), sign_up(8)])
   history.take_snapshot()
   record(edit history, [7])
   expect history.settle()
     == Settlement { requests: [report("R1", [0, 1], :done)], rebuilt_snapshots: [3] }
-  expect history.views["shop"] == Shop { members: [8], revenue: 1200 }
+  expect history.views["emails"] == :emails(["8@mail"]) and history.views["sales"] == :sales(1200)
   expect history.settle() == Settlement { requests: [], rebuilt_snapshots: [] }
 }
 
 test "troublesome subjects don't stop the rest" {
-  var history =
-    history_of([:signed_up(7), :voucher(8, 500), :signed_up(8), :signed_up(9), :note(6)])
+  var history = history_of([sign_up(7), :voucher(8, 500), sign_up(8), sign_up(9), :note(6)])
   record(edit history, [7, 8, 9, 6])
   expect history.settle().requests == [
     report("R1", [0], :done),
-    report("R2", [], alters_revenue(500, 0, position: 5)),
+    report("R2", [], :refused(:alters_totals(altered_revenue(500, 0, position: 5)))),
     report("R3", [3], :done),
     report("R4", [], :refused(:bad_stand_in(4))),
   ]
 
   expect history.entries
-    == [:blank, :original(:voucher(8, 500)), :original(:signed_up(8)), :blank, :original(:note(6))]
+    == [:blank, :original(:voucher(8, 500)), :original(sign_up(8)), :blank, :original(:note(6))]
   expect listed(history) == "R1 for 7 is done, R2 for 8 is open, R3 for 9 is done, R4 for 6 is open"
 }
 
@@ -50,15 +47,15 @@ test "with a snapshot between their vouchers, each gets their own refusal" {
   before = history.to_saved()
   settlement = history.settle()
   expect settlement.requests == [
-    report("R1", [], alters_revenue(500, 0, position: 1)),
-    report("R2", [], alters_revenue(0, 500, position: 2)),
+    report("R1", [], :refused(:alters_totals(altered_revenue(500, 0, position: 1)))),
+    report("R2", [], :refused(:alters_totals(altered_revenue(0, 500, position: 2)))),
   ]
 
   expect settlement.rebuilt_snapshots.is_empty() and history.to_saved() == before
 }
 
 test "each of a subject's requests is reported, and one that was already done isn't" {
-  var history = history_of([:signed_up(7), :paid(7, 1200)])
+  var history = history_of([sign_up(7), :paid(7, 1200)])
   history.hold_events("audit", 1, 2)
   record(edit history, [7, 8, 7])
   held = HeldEvent { position: 1, holds: ["audit"] }
@@ -67,14 +64,15 @@ test "each of a subject's requests is reported, and one that was already done is
 }
 
 test "a subject who is both held and refused is reported as refused" {
-  var history = history_of([:signed_up(7), :voucher(7, 500)])
+  var history = history_of([sign_up(7), :voucher(7, 500)])
   history.hold_events("audit", 0, 1)
   record(edit history, [7])
-  expect history.settle().requests == [report("R1", [], alters_revenue(500, 0, position: 2))]
+  expect history.settle().requests
+    == [report("R1", [], :refused(:alters_totals(altered_revenue(500, 0, position: 2))))]
 }
 
 test "a report can be saved, and names no subject" {
-  var history = history_of([:signed_up(771), :signed_up(772), :voucher(773, 500), :note(774)])
+  var history = history_of([sign_up(771), sign_up(772), :voucher(773, 500), :note(774)])
   history.hold_subject("lawsuit", 772)
   record(edit history, [771, 772, 773, 774])
   settlement = history.settle()
@@ -83,7 +81,7 @@ test "a report can be saved, and names no subject" {
 }
 
 test "two subjects whose vouchers cancel out aren't refused, and then erased by the next call" {
-  var history = history_of([:voucher(6, 300), :voucher(7, 500), :voucher(8, -500), :signed_up(9)])
+  var history = history_of([:voucher(6, 300), :voucher(7, 500), :voucher(8, -500), sign_up(9)])
   record(edit history, [6, 7, 8, 9])
   first = history.settle()
   outcomes = first.requests.map(given => given.outcome)
@@ -91,7 +89,7 @@ test "two subjects whose vouchers cancel out aren't refused, and then erased by 
     | [:refused(_), :refused(_), :refused(_), :done]
 
   expect history.settle() == repeated(first)
-  expect history.views["shop"].revenue == 300
+  expect history.views["sales"] == :sales(300)
 }
 
 test "beside a held subject, settling a restored history erases nothing more" {
@@ -99,9 +97,9 @@ test "beside a held subject, settling a restored history erases nothing more" {
     :voucher(1, 300),
     :voucher(2, -300),
     :voucher(3, -300),
-    :signed_up(4),
+    sign_up(4),
     :voucher(5, 300),
-    :signed_up(6),
+    sign_up(6),
   ])
 
   history.hold_subject("suit", 1)
@@ -110,9 +108,9 @@ test "beside a held subject, settling a restored history erases nothing more" {
   expect first.requests.map(given => given.outcome) is [:held(_), _, _, :done, _, :done]
 
   saved = json.decode<Saved<Event>>(json.encode(history.to_saved()))
-  var restored = History<Event, Shop>.restore(empty_views(), saved)
+  var restored = History<Event, Report>.restore(empty_views(), saved)
   expect restored.settle() == repeated(first) and restored.entries == history.entries
-  expect restored.views["shop"].revenue == 0
+  expect restored.views["sales"] == :sales(0)
 }
 
 type Cents = Int where -2 <= it <= 2
@@ -131,7 +129,7 @@ test "settling again repeats each outcome, however the vouchers cancel out" (
 
   first = history.settle()
   saved = history.to_saved()
-  var restored = History<Event, Shop>.restore(empty_views(), saved)
+  var restored = History<Event, Report>.restore(empty_views(), saved)
   expect history.settle() == repeated(first) and history.to_saved() == saved
   expect restored.settle() == repeated(first) and restored.to_saved() == saved
 }

@@ -1,6 +1,6 @@
 // The register, with events that several subjects share, so that one's erasure affects another's.
 import forget { AlteredTotal, Erasable, HeldEvent, History, Redaction, RequestReport, View }
-import ./customers { repeated, report }
+import ./helpers { repeated, report }
 
 type Diner = ann | bob | cat | dan | eve
 type Cents = Int where -1 <= it <= 1

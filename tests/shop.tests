@@ -17,6 +17,10 @@ pub type Event =
   | voucher(customer: Int, cents: Int)
   // An introduction's stand-in keeps its other customer.
   | introduced(by: Int?, friend: Int?)
+  // A meeting is blanked for any of its customers.
+  | met(customers: List<Int>)
+  // A note's stand-in still names its customer.
+  | note(customer: Int)
   | opened
 
 Event is Json, Bytes
@@ -26,19 +30,21 @@ pub Event is Erasable {
 
   fn subjects(self) -> List<Int> {
     match self {
-      :signed_up(customer, _) | :voucher(customer, _) => [customer]
+      :signed_up(customer, _) | :voucher(customer, _) | :note(customer) => [customer]
       :paid(customer, _) | :bought(customer, _, _) => known([customer])
       :introduced(by, friend) => known([by, friend])
+      :met(customers) => customers
       :opened => []
     }
   }
 
   fn without(self, subject: Int) -> Redaction<Event> {
     match self {
-      :signed_up(_, _) | :voucher(_, _) | :opened => :blank
+      :signed_up(_, _) | :voucher(_, _) | :met(_) | :opened => :blank
       :paid(_, cents) => :stand_in(:paid(none, cents))
       :bought(_, cents, _) => :stand_in(:bought(none, cents, ""))
       :introduced(by, friend) => :stand_in(:introduced(hide(by, subject), hide(friend, subject)))
+      :note(_) => :stand_in(self)
     }
   }
 }
@@ -48,6 +54,8 @@ fn hide(customer: Int?, subject: Int) -> Int? {
 }
 
 fn known(customers: [Int?]) -> List<Int> { customers.filter_map(customer => customer) }
+
+pub fn sign_up(customer: Int) -> Event { :signed_up(customer, "{customer}@mail") }
 
 pub type Report = sales(Int) | emails(List<Text>) | introducers(List<Int>)
 
@@ -85,4 +93,11 @@ pub fn history_of(events: [Event], snapshots: [Int] = []) -> History<Event, Repo
 // What a refusal names when only the revenue would change.
 pub fn altered_revenue(before: Int, after: Int, position: Size) -> List<AlteredTotal> {
   [AlteredTotal { view: "sales", total: "revenue", position, before, after }]
+}
+
+// Describes the register, as in "R1 for 7 is open, R2 for 8 is done".
+pub fn listed(history: History<Event, Report>) -> Text {
+  history.requests()
+    .map(request => "{request.reference} for {request.subject} is {request.state.name}")
+    .join(", ")
 }

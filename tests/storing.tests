@@ -2,11 +2,11 @@
 import bytes { Bytes }
 import forget { Entry, Erasable, History, Holds, Redaction, Snapshot, View }
 import json { Json }
-import ./customers { Event, Shop, history_of }
 import ./helpers { Person, reads_back }
+import ./shop { Event, Report, history_of, sign_up }
 
 test "entries, a snapshot and the holds are each written alone, without whoever was erased" {
-  var history = history_of([:signed_up(7), :paid(7, 1200), :paid(8, 300)])
+  var history = history_of([sign_up(7), :paid(7, 1200), :paid(8, 300)])
   history.take_snapshot()
   _ = history.erase([7])
   history.hold_subject("suit", 8)
@@ -17,14 +17,15 @@ test "entries, a snapshot and the holds are each written alone, without whoever 
   expect history.entries.map(entry => json.encode(entry))
     == [`"blank"`, `{"stand_in":{"paid":[null,1200]}}`, `{"original":{"paid":[8,300]}}`]
   expect json.encode(history.snapshots[0])
-    == `{"position":3,"views":{"shop":{"members":[],"revenue":1500}}}`
+    == `{"position":3,"views":{"sales":{"sales":1500},"emails":{"emails":[]},`
+      + `"introducers":{"introducers":[]}}}`
   expect json.encode(history.holds)
     == `{"on_subjects":[[8,["suit"]]],"on_ranges":[{"name":"audit","start":0,"end":2}]}`
 }
 
 test "every field that a history shows reads back, alone or in a list" (
   entries: List<Entry<Event>>,
-  snapshots: List<Snapshot<Shop>>,
+  snapshots: List<Snapshot<Report>>,
   by_number: Holds<Int>,
   by_name: Holds<Text>,
   by_case: Holds<Person>,
