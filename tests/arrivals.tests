@@ -1,3 +1,4 @@
+import bytes
 import forget { HeldEvent, History, Saved }
 import json
 import ./helpers { report }
@@ -80,4 +81,19 @@ test "restoring erases nothing, and late events are still erased afterward" {
   history = History.restore(empty_views(), history.to_saved())
   history.append(sign_up(7))
   expect history.entries == [:original(sign_up(7)), :blank]
+}
+
+test "a hold with no end keeps a late event whole, after saving in either format" {
+  var history = history_of([sign_up(7)])
+  history.hold_events("audit", 1, Size.largest())
+  history.record_request("R1", 7)
+  from_json = json.decode<Saved<Event>>(json.encode(history.to_saved()))
+  from_bytes =
+    bytes.try_decode<Saved<Event>>(bytes.encode(history.to_saved())) else panic("it can't be read")
+  history = History.restore(empty_views(), each(from_json, from_bytes))
+
+  history.append(:paid(7, 300))
+  expect history.entries[1] == :original(:paid(7, 300))
+  held = HeldEvent { position: 1, holds: ["audit"] }
+  expect history.settle().requests == [report("R1", [0], :held([held]))]
 }

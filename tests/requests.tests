@@ -37,3 +37,14 @@ test "withdrawing keeps the other requests in order, and frees the reference" {
   history.record_request("R4", 6)
   expect listed(history) == "R3 for 8 is done, R2 for 7 is open, R1 for 9 is done, R4 for 6 is done"
 }
+
+test "references are compared exactly, and one may be empty" {
+  var history = history_of([])
+  for (reference, customer) in [("R1", 6), ("r1", 7), ("R1 ", 8), ("", 9)] {
+    history.record_request(reference, customer)
+  }
+
+  expect history.withdraw_request("r1")
+  expect listed(history) == "R1 for 6 is done, R1  for 8 is done,  for 9 is done"
+  expect history.record_request("", 6) fails ReferenceTaken { reference: "" }
+}

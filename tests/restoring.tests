@@ -83,6 +83,24 @@ test "an event that was corrected and then held comes back corrected" {
   expect restored.to_saved() == history.to_saved()
 }
 
+test "a correction past the backup's end is skipped, and only a request that stands erases" {
+  var history = history_of([:paid(7, 1200), sign_up(7)])
+  backup = history.to_saved()
+  history.append(:paid(8, 300))
+  _ = history.correct(2, :paid(none, 300))
+  history.record_request("R1", 7)
+  _ = history.settle()
+
+  (restored, _) = restore_backup(backup, kept_of(history, [2]))
+  expect restored.entries == [:stand_in(:paid(none, 1200)), :blank]
+  expect listed(restored) == "R1 for 7 is done"
+
+  expect history.withdraw_request("R1")
+  (whole, _) = restore_backup(backup, kept_of(history, [2]))
+  expect whole.entries == [:original(:paid(7, 1200)), :original(sign_up(7))]
+  expect whole.requests().is_empty()
+}
+
 // These are few, so that the changes meet each other.
 type Customer = Int where 0 <= it <= 3
 type Position = Int where 0 <= it <= 4

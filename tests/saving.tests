@@ -1,7 +1,7 @@
-import forget { Entry, History, Holds, Receipt, Saved, SnapshotPastEnd }
+import forget { Entry, History, Holds, Receipt, Saved, Snapshot, SnapshotPastEnd, View }
 import json
 import ./helpers { reads_back }
-import ./shop { Event, Report, ann, bob, empty_views, history_of }
+import ./shop { Event, Report, ann, bob, empty_views, history_of, sign_up }
 
 fn restored(saved: Saved<Event>) -> History<Event, Report> { History.restore(empty_views(), saved) }
 
@@ -67,4 +67,33 @@ test "any log and any holds read back" (entries: List<Entry<Event>>, holds: Hold
   // Drawn amounts could overflow the revenue.
   views = empty_views().filter((name, _) => name != "sales")
   expect History.restore(views, saved).to_saved() == saved
+}
+
+// Has both a mailing list and the revenue, so that two views can differ in just one of them.
+data Branch { members: List<Int> = [], revenue: Int = 0 }
+
+Branch is View<Event> {
+  fn apply(edit self, event: Event) {
+    if event is :signed_up(customer, _) { @members.push(customer) }
+    if event is :paid(_, cents) { @revenue += cents }
+  }
+
+  fn protected_totals(self) -> Map<Text, Int> { Map.of_pairs([("revenue", @revenue)]) }
+}
+
+test "a history can be restored into more views than it had, and its snapshots get them too" {
+  var views: Map<Text, Branch> = Map.of_pairs([("first", Branch {})])
+  var history = History<Event, Branch>.new(views)
+  for event in [sign_up(7), :paid(7, 1200), sign_up(8)] { history.append(event) }
+  history.take_snapshot()
+  _ = history.erase([7])
+
+  views["second"] = Branch { revenue: 100 }
+  again = History<Event, Branch>.restore(views, history.to_saved())
+  expect again.views == Map.of_pairs([
+    ("first", Branch { members: [8], revenue: 1200 }),
+    ("second", Branch { members: [8], revenue: 1300 }),
+  ])
+
+  expect again.snapshots == [Snapshot { position: 3, views: again.views }]
 }

@@ -113,6 +113,24 @@ test "beside a held subject, settling a restored history erases nothing more" {
   expect restored.views["sales"] == :sales(0)
 }
 
+test "a chain of referrals is settled on each side of a held link, and then across it" {
+  var history = history_of([:referred(3, 1), :referred(1, 4), :referred(4, 2), :voucher(5, 500)])
+  history.hold_events("audit", 1, 2)
+  record(edit history, [1, 2, 3, 4, 5])
+  held = HeldEvent { position: 1, holds: ["audit"] }
+  refused = report("R5", [], :refused(:alters_totals(altered_revenue(500, 0, position: 4))))
+  expect history.settle().requests == [
+    report("R1", [0], :held([held])),
+    report("R2", [2], :done),
+    report("R3", [0], :done),
+    report("R4", [2], :held([held])),
+    refused,
+  ]
+
+  expect history.release_hold("audit")
+  expect history.settle().requests == [report("R1", [1], :done), report("R4", [1], :done), refused]
+}
+
 type Cents = Int where -2 <= it <= 2
 type Customer = Int where 0 <= it < 12
 

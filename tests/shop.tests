@@ -15,6 +15,8 @@ pub type Event =
   | bought(customer: Int?, cents: Int, memo: Text)
   // A voucher is blanked, which loses its amount.
   | voucher(customer: Int, cents: Int)
+  // A referral is blanked for the friend, and its stand-in for the referrer still names them.
+  | referred(by: Int, friend: Int)
   // An introduction's stand-in keeps its other customer.
   | introduced(by: Int?, friend: Int?)
   // A meeting is blanked for any of its customers.
@@ -32,6 +34,7 @@ pub Event is Erasable {
     match self {
       :signed_up(customer, _) | :voucher(customer, _) | :note(customer) => [customer]
       :paid(customer, _) | :bought(customer, _, _) => known([customer])
+      :referred(by, friend) => [by, friend]
       :introduced(by, friend) => known([by, friend])
       :met(customers) => customers
       :opened => []
@@ -43,6 +46,7 @@ pub Event is Erasable {
       :signed_up(_, _) | :voucher(_, _) | :met(_) | :opened => :blank
       :paid(_, cents) => :stand_in(:paid(none, cents))
       :bought(_, cents, _) => :stand_in(:bought(none, cents, ""))
+      :referred(by, _) => if subject == by { :stand_in(self) } else { :blank }
       :introduced(by, friend) => :stand_in(:introduced(hide(by, subject), hide(friend, subject)))
       :note(_) => :stand_in(self)
     }

@@ -38,6 +38,22 @@ test "subjects who can't be erased one at a time may be erased together" {
   expect history.erase([ann, bob]).blanked == [0, 1]
 }
 
+test "a bad stand-in is named before an altered total, even one from an earlier event" {
+  var history = history_of([:voucher(7, 500), :referred(7, 8)])
+  expect history.erase([7]) fails :bad_stand_in(1)
+  expect history.erase([8]).blanked == [1]
+  expect history.erase([7]) fails :alters_totals(altered_revenue(500, 0, position: 2))
+}
+
+test "a total may change where there's no snapshot, even just after a held event" {
+  var history = history_of([:voucher(7, 500), :paid(8, 100), :voucher(7, -500)])
+  history.hold_events("audit", 1, 2)
+  expect history.views["sales"] == :sales(100) and history.views_at(2)["sales"] == :sales(600)
+  receipt = history.erase([7])
+  expect receipt.blanked == [0, 2] and receipt.is_complete()
+  expect history.views["sales"] == :sales(100) and history.views_at(2)["sales"] == :sales(100)
+}
+
 // Has a total for each payer, so its totals come and go.
 data Balances { cents: Map<Text, Int> = Map() }
 
