@@ -1,6 +1,7 @@
 // Erases one customer, and then half of them, from a million events, and corrects an early event.
 // Prints how long each part took.
 import forget { Erasable, History, Redaction, View }
+import ./measuring { confirm, timed }
 
 const event_count = 1_000_000
 const customer_count = 100_000
@@ -33,13 +34,6 @@ Sales is View<Payment> {
   fn protected_totals(self) -> Map<Text, Int> { Map.of_pairs([("revenue", @revenue)]) }
 }
 
-fn timed<Result, E>(label: Str, work: fn() -> Result fails E) -> Result fails E {
-  start = Clock.monotonic()
-  result = work()
-  Console.print("{label}: {(Clock.monotonic() - start).ms()} ms")
-  result
-}
-
 fn empty_views() -> Map<Text, Sales> { Map.of_pairs([("sales", Sales {})]) }
 
 fn full_history() -> History<Payment, Sales> {
@@ -53,19 +47,15 @@ fn full_history() -> History<Payment, Sales> {
   history
 }
 
-fn confirm(fact: Bool, what: Str) {
-  if not fact { panic("expected that {what}") }
-}
-
 fn main() {
   events_each = event_count / customer_count
-  var history = timed("append", full_history)
+  var (history, _) = timed("append", full_history)
 
-  one = timed("erase one", () => history.erase([customer_count - 1]))
+  (one, _) = timed("erase one", () => history.erase([customer_count - 1]))
   confirm(one.is_complete() and one.replaced.size == events_each, "one customer was erased")
 
   half = List.filled_by(customer_count / 2, customer => customer)
-  many = timed("erase half", () => history.erase(half))
+  (many, _) = timed("erase half", () => history.erase(half))
   confirm(many.held_events.size == held_customer_count * events_each, "the held events were listed")
   confirm(history.events_about(half).size == many.held_events.size, "only those are left")
 
@@ -75,10 +65,12 @@ fn main() {
 
   // This is the first payment of the first customer who is neither held nor erased.
   position = half.size
-  correction = timed("correct", () => history.correct(position, Payment { customer: none, cents }))
+  (correction, _) =
+    timed("correct", () => history.correct(position, Payment { customer: none, cents }))
   confirm(correction.rebuilt_snapshots.size == snapshot_count - 2, "two snapshots came before it")
   confirm(correction.changed_views == ["sales"], "the correction changed the view")
 
-  again = timed("restore", () => History<Payment, Sales>.restore(empty_views(), history.to_saved()))
+  (again, _) =
+    timed("restore", () => History<Payment, Sales>.restore(empty_views(), history.to_saved()))
   confirm(again.snapshots == history.snapshots, "the rebuilt snapshots match a full replay")
 }

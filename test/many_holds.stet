@@ -1,5 +1,6 @@
 // Checks that the number of holds doesn't slow erasing or settling. Prints how long each one took.
 import forget { Erasable, History, Redaction }
+import ./measuring { confirm, timed }
 import /tests/unused { Unused }
 
 const event_count = 200_000
@@ -26,22 +27,16 @@ fn time_erasure(
   take history: History<Visit, Unused<Visit>>,
   held_count: Int,
 ) -> Duration {
-  start = Clock.monotonic()
-  receipt = history.erase([0])
-  took = Clock.monotonic() - start
-  Console.print("{label}: {took.ms()} ms")
-  if receipt.held_events.size != held_count { panic("the wrong number of events was held") }
+  (receipt, took) = timed(label, () => history.erase([0]))
+  confirm(receipt.held_events.size == held_count, "{held_count} events were held")
   took
 }
 
 fn time_settling(take history: History<Visit, Unused<Visit>>, held_count: Int) -> Duration {
   history.record_request("R1", 0)
-  start = Clock.monotonic()
-  settlement = history.settle()
-  took = Clock.monotonic() - start
-  Console.print("  by settling: {took.ms()} ms")
+  (settlement, took) = timed("  by settling", () => history.settle())
   listed = if settlement.requests[0].outcome is :held(events) { events.size } else { 0 }
-  if listed != held_count { panic("the wrong number of events was held") }
+  confirm(listed == held_count, "{held_count} events were held")
   took
 }
 

@@ -1,6 +1,7 @@
 // Checks that settling and appending stay fast with many requests. Prints how long each part took.
-import forget { Erasable, History, Redaction, View }
+import forget { Erasable, History, Redaction, RequestReport, View }
 import random
+import ./measuring { confirm, timed }
 
 const customer_count = 10_000
 const snapshot_count = 20
@@ -59,40 +60,47 @@ fn history_of(payment_count: Int) -> History<Event, Sales> {
   history
 }
 
-fn time(label: Str, work: fn()) -> Duration {
-  start = Clock.monotonic()
-  work()
-  took = Clock.monotonic() - start
-  Console.print("{label}: {took.ms()} ms")
-  took
+// What came of trying each customer once, and of settling the same history.
+type Comparison {
+  one_by_one: Duration,
+  settling: Duration,
+  tried: History<Event, Sales>,
+  settled: History<Event, Sales>,
+  reports: List<RequestReport>,
 }
 
-fn confirm(fact: Bool, what: Str) {
-  if not fact { panic("expected that {what}") }
+// Everyone in `asking` goes on the register, and all but `done_count` of them have to be refused.
+fn time_both_ways(
+  label: Str,
+  take history: History<Event, Sales>,
+  asking: [Int],
+  done_count: Int,
+) -> Comparison {
+  var tried = copy history
+  (_, one_by_one) = timed("try {label} one by one", () => {
+    for customer in asking {
+      _ = tried.erase([customer]) catch _ {}
+    }
+  })
+
+  for customer in asking { history.record_request("R{customer}", customer) }
+  (reports, settling) = timed("settle {label}", () => history.settle().requests)
+  confirm(reports.count(report => report.outcome is :done) == done_count, "{done_count} were done")
+  confirm(reports.all(report => report.outcome is not :held(_)), "the rest were refused")
+  Comparison { one_by_one, settling, tried, settled: history, reports }
 }
 
 fn check_settling() {
   var history = history_of(100_000)
   for customer in voucher_holders { history.append(:voucher(customer, 500)) }
+  asking = List.filled_by(asking_count, customer => customer)
+  both = time_both_ways("{asking_count} customers", history, asking, done_count: 997)
 
-  var plain = copy history
-  one_by_one = time("erase one by one", () => {
-    for customer in 0..asking_count {
-      _ = plain.erase([customer]) catch _ {}
-    }
-  })
-
-  for customer in 0..asking_count { history.record_request("R{customer}", customer) }
-  settling = time("settle", () => {
-    reports = history.settle().requests
-    refused =
-      reports.filter(report => report.outcome is :refused(_)).map(report => report.reference)
-    confirm(reports.count(report => report.outcome is :done) == 997, "997 were done")
-    confirm(refused == ["R100", "R500", "R900"], "the three with vouchers were refused")
-  })
-
-  confirm(history.entries == plain.entries, "both ways give the same log")
-  confirm(settling * 5 < one_by_one, "settling takes less than a fifth of the time")
+  refused =
+    both.reports.filter(report => report.outcome is :refused(_)).map(report => report.reference)
+  confirm(refused == ["R100", "R500", "R900"], "the three with vouchers were refused")
+  confirm(both.settled.entries == both.tried.entries, "both ways give the same log")
+  confirm(both.settling * 5 < both.one_by_one, "settling takes less than a fifth of the time")
 }
 
 // Each customer can be erased only with or after their friend, and one with a voucher can't be.
@@ -104,10 +112,11 @@ fn time_referrals(friend_offset: Int) -> Duration {
 
   history.append(:voucher(chain_size, 500))
   for customer in 0..=chain_size { history.record_request("R{customer}", customer) }
-  time("settle a chain of referrals, with friends at {friend_offset}", () => {
-    done_count = history.settle().requests.count(report => report.outcome is :done)
-    confirm(done_count == chain_size, "everyone in the chain was done")
-  })
+  label = "settle a chain of referrals, with friends at {friend_offset}"
+  (reports, took) = timed(label, () => history.settle().requests)
+  done_count = reports.count(report => report.outcome is :done)
+  confirm(done_count == chain_size, "everyone in the chain was done")
+  took
 }
 
 fn shuffled(count: Size, edit rng: random.Rng) -> List<Int> {
@@ -116,31 +125,18 @@ fn shuffled(count: Size, edit rng: random.Rng) -> List<Int> {
   customers
 }
 
-// Everyone in `asking` is on the register, and the highest number among them holds a voucher.
-// Returns how long it took to try each of them once, and to settle.
-fn time_both_ways(
+// Gives a voucher to the highest number in `asking`, so that they can't all be erased together.
+fn time_chain(
   label: Str,
   take history: History<Event, Sales>,
   asking: [Int],
   done_count: Int,
-) -> (Duration, Duration) {
-  history.append(:voucher(asking.size - 1, 500))
-  var plain = copy history
-  one_by_one = time("try {label} one by one", () => {
-    for customer in asking {
-      _ = plain.erase([customer]) catch _ {}
-    }
-  })
-
-  for customer in asking { history.record_request("R{customer}", customer) }
-  settling = time("settle {label}", () => {
-    outcomes = history.settle().requests.map(report => report.outcome)
-    confirm(outcomes.count(outcome => outcome is :done) == done_count, "{done_count} were done")
-    confirm(outcomes.all(outcome => outcome is not :held(_)), "the rest were refused")
-  })
-
-  confirm(history.events_about([asking.size - 1]).size > 0, "the voucher's holder was refused")
-  (one_by_one, settling)
+) -> Comparison {
+  holder = asking.size - 1
+  history.append(:voucher(holder, 500))
+  both = time_both_ways(label, history, asking, done_count)
+  confirm(both.settled.events_about([holder]).size > 0, "the voucher's holder was refused")
+  both
 }
 
 // Each of these customers refers the next.
@@ -148,9 +144,8 @@ fn check_long_chain(chain: [Int]) {
   var history = history_of(100_000)
   for index in 1..chain.size { history.append(:referred(chain[index - 1], chain[index])) }
   asking = List.filled_by(chain.size + 1, customer => customer)
-  (one_by_one, settling) =
-    time_both_ways("a chain of {chain.size}", history, asking, done_count: chain.size)
-  confirm(settling < one_by_one * 10, "a long chain takes less than ten times as long")
+  both = time_chain("a chain of {chain.size}", history, asking, done_count: chain.size)
+  confirm(both.settling < both.one_by_one * 10, "a long chain takes less than ten times as long")
 }
 
 // Each customer waits for the next, and for up to two others who come later, because of a stand-in
@@ -176,14 +171,13 @@ fn check_drawn_chain(bonus_percent: Int, has_voucher: Bool, edit rng: random.Rng
 
   label = "a chain with {bonus_percent}% bonuses and {stopped.size} stopped"
   asking = shuffled(chain.size + 1, edit rng)
-  (one_by_one, settling) =
-    time_both_ways(label, history, asking, done_count: chain.size - stopped.size)
+  both = time_chain(label, history, asking, done_count: chain.size - stopped.size)
 
   // Only a replay shows whether a bonus is free, so each link of those costs an erasure of its own.
   // These runs are short, so they're given room for a busy machine.
   factor = if bonus_percent == 0 { 10 } else { 20 }
   confirm(
-    settling < one_by_one * factor + 500ms,
+    both.settling < both.one_by_one * factor + 500ms,
     "a drawn chain doesn't take a round for each link",
   )
 }
@@ -191,9 +185,11 @@ fn check_drawn_chain(bonus_percent: Int, has_voucher: Bool, edit rng: random.Rng
 fn time_appends(request_count: Int) -> Duration {
   var history = history_of(0)
   for index in 0..request_count { history.record_request("R{index}", customer_count + index) }
-  time("append a million events beside {request_count} requests", () => {
+  (_, took) = timed("append a million events beside {request_count} requests", () => {
     for position in 0..1_000_000 { history.append(:paid(position % customer_count, 250)) }
   })
+
+  took
 }
 
 fn time_late_events(log_size: Int) -> Duration {
@@ -203,9 +199,11 @@ fn time_late_events(log_size: Int) -> Duration {
   }
 
   history.record_request("R7", 7)
-  time("append 2,000 late events to a log of {log_size}", () => {
+  (_, took) = timed("append 2,000 late events to a log of {log_size}", () => {
     for _ in 0..2_000 { history.append(:paid(7, 250)) }
   })
+
+  took
 }
 
 // This leaves room for a busy machine. Reading the whole register or log each time takes far
