@@ -1,4 +1,4 @@
-// What an erasure reports, whether it's carried out or refused.
+// What an erasure reports once it's carried out.
 
 part of forget
 
@@ -67,23 +67,5 @@ pub spec fn History.lists_held_snapshots(self, receipt: Receipt) -> Bool {
   every end: Size {
     follows_held = any held in receipt.held_events { held.position < end }
     receipt.held_snapshots.has(end) == (@has_snapshot(end) and follows_held)
-  }
-}
-
-pub type Refusal =
-  // These are all that differ at the earliest snapshot where any does, or else at the end of the
-  // log.
-  | alters_totals(List<AlteredTotal>)
-  // The stand-in for the event at this position names a chosen subject, or one that the event
-  // didn't.
-  | bad_stand_in(position: Size)
-
-Refusal is Shown {
-  fn text(self) -> Text {
-    match self {
-      :alters_totals(totals) =>
-        "the erasure would alter {totals.map(total => "{total}").join(", and ")}"
-      :bad_stand_in(position) => "the stand-in for event {position} isn't anonymous"
-    }
   }
 }

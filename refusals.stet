@@ -1,7 +1,25 @@
-// Says when an erasure may be refused, and what the refusal has to name. These terms are for
-// claims, and go by the log alone: they read no view that the history keeps or rebuilds.
+// Why an erasure is refused. The terms for claims say when it may be, and what the refusal has to
+// name. They go by the log alone, and read no view that the history keeps or rebuilds.
 
 part of forget
+
+pub type Refusal =
+  // These are all that differ at the earliest snapshot where any does, or else at the end of the
+  // log.
+  | alters_totals(List<AlteredTotal>)
+  // The stand-in for the event at this position names a chosen subject, or one that the event
+  // didn't.
+  | bad_stand_in(position: Size)
+
+Refusal is Shown {
+  fn text(self) -> Text {
+    match self {
+      :alters_totals(totals) =>
+        "the erasure would alter {totals.map(total => "{total}").join(", and ")}"
+      :bad_stand_in(position) => "the stand-in for event {position} isn't anonymous"
+    }
+  }
+}
 
 // Whether this is the right refusal for an erasure. A bad stand-in comes before any total.
 pub spec fn History.justifies(self, refusal: Refusal, chosen: Set<Event.Subject>) -> Bool {
@@ -12,6 +30,28 @@ pub spec fn History.justifies(self, refusal: Refusal, chosen: Set<Event.Subject>
       not @has_bad_stand_in(position, chosen)
     }) and @names_altered_totals(named, @erased_log(chosen))
   }
+}
+
+// Whether this is the right refusal for erasing just this subject.
+pub spec fn History.refuses_alone(self, subject: Event.Subject, refusal: Refusal) -> Bool {
+  any alone: Set<Event.Subject> { is_set_of([subject], alone) and @justifies(refusal, alone) }
+}
+
+// Whether erasing these subjects together is refused.
+pub spec fn History.refuses(self, group: [Event.Subject]) -> Bool {
+  any chosen: Set<Event.Subject>, refusal: Refusal {
+    is_set_of(group, chosen) and @justifies(refusal, chosen)
+  }
+}
+
+// Whether erasing everyone on the register together is refused.
+pub spec fn History.refuses_register(self) -> Bool {
+  any refusal: Refusal { @justifies(refusal, @register.subjects) }
+}
+
+// These terms can't call `Set.of`, since a proof doesn't know that it returns.
+spec fn is_set_of<Subject: Key>(group: [Subject], chosen: Set<Subject>) -> Bool {
+  every subject: Subject { chosen.has(subject) == group.has(subject) }
 }
 
 // Whether there's an event here that's about a chosen subject, and isn't held.

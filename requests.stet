@@ -11,6 +11,17 @@ pub type RequestState = open | done
 
 pub data ListedRequest<Subject> { reference: Text, subject: Subject, state: RequestState }
 
+// The requests in the order recorded. The list has no default, so that an unrelated object can't be
+// read as an empty register.
+pub data Register<Subject: Key + Owned + Copy> { requests: List<Request<Subject>> }
+
+fn Register.is_consistent(self) -> Bool {
+  claim result == every request in @requests { not is_taken(request, @requests) }
+
+  subjects = Map.of(@requests, request => (request.reference, request.subject))
+  @requests.all(request => subjects.get(request.reference) == request.subject)
+}
+
 pub data ReferenceTaken { reference: Text }
 
 ReferenceTaken is Shown {
@@ -35,6 +46,12 @@ type IndexedRegister<Subject: Key + Owned + Copy> {
   claim every subject in @subjects {
     any request in @requests { request.subject == subject }
   }
+
+spec fn has_distinct_references<Subject>(requests: [Request<Subject>]) -> Bool {
+  every later in 0..requests.size {
+    every earlier in 0..later { requests[earlier].reference != requests[later].reference }
+  }
+}
 
 // Whether one of these requests has this one's reference, for another subject.
 pub spec fn is_taken<Subject: Key>(
@@ -91,6 +108,68 @@ pub fn History.record_request(edit self, reference: Str, subject: Event.Subject)
   )
 
   @register.record(Request { reference, subject })
+}
+
+pub fn History.to_register(self) -> Register<Event.Subject> {
+  claim identical(result.requests, @register.requests)
+
+  Register { requests: @register.requests }
+}
+
+// Records a register's requests in order, after those already here. If any is refused, none is
+// recorded.
+pub fn History.record_register(edit self, register: Register<Event.Subject>) fails ReferenceTaken {
+  spec before = old @register.requests
+  spec given = register.requests
+
+  claim identical(@register.requests, if fails { before } else { with_recorded(before, given) })
+
+  // It's refused just when one of its requests would be, and names the first of those.
+  claim fails == any index in 0..given.size { is_taken_at(index, before, given) }
+  claim if fails taken {
+    any index, request in given {
+      taken.reference == request.reference
+        and is_taken_at(index, before, given)
+        and every earlier in 0..index { not is_taken_at(earlier, before, given) }
+    }
+  }
+
+  var merged = copy @register
+  for index, request in register.requests {
+    invariant identical(merged.requests, with_recorded(before, given[..index]))
+    invariant every earlier in 0..index { not is_taken_at(earlier, before, given) }
+
+    merged.record(request)
+  }
+
+  @register = merged
+}
+
+// Whether a given request's reference is taken, by one of these or by one that was given earlier.
+pub spec fn is_taken_at<Subject: Key>(
+  index: Int,
+  requests: [Request<Subject>],
+  given: [Request<Subject>],
+) -> Bool {
+  given.get(index) is some(request)
+    and (is_taken(request, requests) or is_taken(request, given[..index]))
+}
+
+// These requests, and then each of the given ones that's new.
+pub spec fn with_recorded<Subject: Key>(
+  requests: [Request<Subject>],
+  given: [Request<Subject>],
+) -> [Request<Subject>] {
+  claim requests.is_prefix_of(result)
+  claim every request: Request<Subject> {
+    result.has(request) == (requests.has(request) or given.has(request))
+  }
+
+  claim if requests.is_empty() and has_distinct_references(given) { identical(result, given) }
+
+  last = given.last() else return requests
+  earlier = with_recorded(requests, given[..given.size - 1])
+  if earlier.has(last) { earlier } else { earlier + [last] }
 }
 
 // Returns false if no request has this reference. Whatever was erased stays erased.

@@ -25,16 +25,6 @@ pub spec fn History.follows_by_erasures(self, before: History<Event, State>) -> 
     }
 }
 
-// Whether each protected total is as it was, at the end of the log and in each snapshot.
-pub spec fn History.has_totals_of(self, before: History<Event, State>) -> Bool {
-  keeps_totals<Event, State>(before.views, @views)
-    and @snapshots.size == before.snapshots.size
-    and every index, was in before.snapshots {
-      @snapshots[index].position == was.position
-        and keeps_totals<Event, State>(was.views, @snapshots[index].views)
-    }
-}
-
 pub spec fn History.is_true_report(
   self,
   report: RequestReport,
@@ -59,18 +49,6 @@ pub spec fn History.has_outcome(self, subject: Event.Subject, outcome: RequestOu
   }
 }
 
-// Whether this is the right refusal for erasing just this subject.
-pub spec fn History.refuses_alone(self, subject: Event.Subject, refusal: Refusal) -> Bool {
-  any alone: Set<Event.Subject> { is_set_of([subject], alone) and @justifies(refusal, alone) }
-}
-
-// Whether erasing these subjects together is refused.
-pub spec fn History.refuses(self, group: [Event.Subject]) -> Bool {
-  any chosen: Set<Event.Subject>, refusal: Refusal {
-    is_set_of(group, chosen) and @justifies(refusal, chosen)
-  }
-}
-
 // Whether a round would erase nobody, given each open subject's positions.
 pub spec fn History.is_settled(self, open: Map<Event.Subject, List<Size>>) -> Bool {
   (every subject in @register.subjects { @is_cleared(subject) })
@@ -85,11 +63,6 @@ spec fn History.refuses_each_half(self, group: [Event.Subject]) -> Bool {
     }
 }
 
-// Whether erasing everyone on the register together is refused.
-pub spec fn History.refuses_register(self) -> Bool {
-  any refusal: Refusal { @justifies(refusal, @register.subjects) }
-}
-
 // Whether the log is just what erasing these subjects together gives.
 pub spec fn History.follows_by_erasing(
   self,
@@ -100,11 +73,6 @@ pub spec fn History.follows_by_erasing(
   any chosen: Set<Event.Subject> {
     is_set_of(group, chosen) and identical(@entries, before.erased_log(chosen))
   }
-}
-
-// These terms can't call `Set.of`, since a proof doesn't know that it returns.
-spec fn is_set_of<Subject: Key>(group: [Subject], chosen: Set<Subject>) -> Bool {
-  every subject: Subject { chosen.has(subject) == group.has(subject) }
 }
 
 // Whether these are just a subject's events, in order, each with the names of just the holds on it.

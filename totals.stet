@@ -12,6 +12,16 @@ AlteredTotal is Shown {
   }
 }
 
+// Whether each protected total is as it was, at the end of the log and in each snapshot.
+pub spec fn History.has_totals_of(self, before: History<Event, State>) -> Bool {
+  keeps_totals<Event, State>(before.views, @views)
+    and @snapshots.size == before.snapshots.size
+    and every index, was in before.snapshots {
+      @snapshots[index].position == was.position
+        and keeps_totals<Event, State>(was.views, @snapshots[index].views)
+    }
+}
+
 // Whether each protected total of each view is the same in both versions.
 pub spec fn keeps_totals<Event, State: View<Event>>(
   before: Map<Text, State>,

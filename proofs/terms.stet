@@ -120,12 +120,6 @@ spec fn History.lists_open_positions(self, open: Map<Event.Subject, List<Size>>,
     }
 }
 
-spec fn has_distinct_references<Subject>(requests: [Request<Subject>]) -> Bool {
-  every later in 0..requests.size {
-    every earlier in 0..later { requests[earlier].reference != requests[later].reference }
-  }
-}
-
 // Whether this has the names of the holds on each of the first `end` entries that's about someone
 // on the register.
 spec fn History.lists_holds_on_requests(self, holds: Map<Size, List<Text>>, end: Int) -> Bool {
