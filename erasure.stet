@@ -41,11 +41,6 @@ pub fn History.erase(edit self, subjects: [Event.Subject]) -> Receipt fails Refu
     }
   }
 
-  // No event gains a subject, so nobody who was erased earlier comes back.
-  claim every position, entry in @entries {
-    every subject in entry.subjects() { before.entries[position].subjects().has(subject) }
-  }
-
   // Only a held event can still involve a subject, and then the receipt isn't complete.
   claim if succeeds {
     every position, entry in @entries {
@@ -58,12 +53,7 @@ pub fn History.erase(edit self, subjects: [Event.Subject]) -> Receipt fails Refu
   }
 
   // No protected total changes, at the end of the log or in any snapshot, and no snapshot is lost.
-  claim keeps_totals<Event, State>(before.views, @views)
-  claim @snapshots.size == before.snapshots.size
-  claim every index, was in before.snapshots {
-    @snapshots[index].position == was.position
-      and keeps_totals<Event, State>(was.views, @snapshots[index].views)
-  }
+  claim @has_totals_of(before)
 
   // The receipt lists each event about a subject as blanked, replaced or held, whichever it is, and
   // lists no others.

@@ -31,7 +31,8 @@ pub type History<Event: Erasable, State: View<Event>> {
   claim every later in 0..@snapshots.size {
     every earlier in 0..later { @snapshots[earlier].position < @snapshots[later].position }
   }
-  // No call moves an event, changes one that's held, or adds a subject to one.
+  // No call moves an event or changes one that's held. Nor does one add a subject to an event, so
+  // nobody who was erased comes back.
   claim every pub method {
     @entries.size >= old @entries.size and every position, was in old @entries {
       (if (old self).is_held(position) { identical(@entries[position], was) })

@@ -84,6 +84,13 @@ spec fn History.is_erasure(
   }
 }
 
+// Whether erasing these subjects together gives just this log.
+spec fn History.erases_to(self, group: [Event.Subject], log: [Entry<Event>]) -> Bool {
+  any chosen: Set<Event.Subject> {
+    is_set_of(group, chosen) and identical(log, @erased_log(chosen))
+  }
+}
+
 // Whether some protected total differs between two versions of the views at a position, and these
 // are all of those that do, with their figures.
 spec fn names_differences<Event, State: View<Event>>(

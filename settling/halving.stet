@@ -20,7 +20,7 @@ fn History.erase_by_halves(
     @is_cleared(subject) or any pair in result { pair.0 == subject }
   }
 
-  claim before.refuses(group) or (result.is_empty() and @follows_by_erasing(group, before))
+  claim before.refuses(group) or (result.is_empty() and before.erases_to(group, @entries))
   claim (result.size == group.size) == before.refuses_each_half(group)
   claim result.size <= group.size and every pair in result { group.has(pair.0) }
   claim if result.size == group.size {
@@ -48,16 +48,4 @@ spec fn History.refuses_each_half(self, group: [Event.Subject]) -> Bool {
     and if group.size > 1 {
       @refuses_each_half(group[..group.size / 2]) and @refuses_each_half(group[group.size / 2..])
     }
-}
-
-// Whether the log is just what erasing these subjects together gives.
-pub spec fn History.follows_by_erasing(
-  self,
-  group: [Event.Subject],
-  before: History<Event, State>,
-) -> Bool {
-  if group.is_empty() { return identical(@entries, before.entries) }
-  any chosen: Set<Event.Subject> {
-    is_set_of(group, chosen) and identical(@entries, before.erased_log(chosen))
-  }
 }
