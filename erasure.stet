@@ -186,19 +186,15 @@ fn History.find_replacements(self, chosen: Set<Event.Subject>) -> (Map<Size, Ent
   claim if fails refusal { @justifies(refusal, chosen) }
 
   var replacements = Map<Size, Entry<Event>>(), receipt = Receipt {}
-  var ranges = RangeSweep(@holds.on_ranges)
+  var sweep = HoldSweep(@holds)
   for position, entry in @entries {
     invariant @is_erasure(chosen, replacements, receipt, position)
     invariant @lists_holds(receipt) and receipt.is_in_order()
     invariant receipt.lists_any_erased() == (replacements.size > 0)
-    invariant every name: Text, later: Size {
-      if later >= position {
-        ranges.covers(name, later) == @holds.covers_position(name, later)
-      }
-    }
 
-    if not entry.concerns_any(chosen) { continue }
-    holds = @with_subject_holds(position, ranges.advance_to(position))
+    subjects = entry.subjects()
+    if not subjects.any(subject => chosen.has(subject)) { continue }
+    holds = sweep.names_on(position, subjects)
     if not holds.is_empty() {
       receipt.held_events.push(HeldEvent { position, holds })
       continue

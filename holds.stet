@@ -20,6 +20,30 @@ pub spec fn Holds.covers_position(self, name: Str, position: Int) -> Bool {
   any hold in @on_ranges { hold.name == name and hold.start <= position < hold.end }
 }
 
+// Whether a hold with this name is on an event that has this position and these subjects.
+spec fn Holds.covers_event(self, name: Str, position: Int, subjects: [Subject]) -> Bool {
+  @covers_position(name, position) or any subject in subjects { @covers_subject(name, subject) }
+}
+
+spec fn Holds.holds_event(self, position: Int, subjects: [Subject]) -> Bool {
+  any name: Text { @covers_event(name, position, subjects) }
+}
+
+// Whether a hold with this name is on the event at this position, or on one of its subjects.
+pub spec fn History.is_held_by(self, name: Str, position: Int) -> Bool {
+  entry = @entries.get(position) else return @holds.covers_position(name, position)
+  @holds.covers_event(name, position, entry.subjects())
+}
+
+pub spec fn History.is_held(self, position: Int) -> Bool {
+  any name: Text { @is_held_by(name, position) }
+}
+
+// Whether this entry would be held if it were next in the log.
+pub spec fn History.is_held_on_arrival(self, entry: Entry<Event>) -> Bool {
+  @holds.holds_event(@entries.size, entry.subjects())
+}
+
 // Holds every event that concerns this subject, even against the erasure of someone else in it.
 pub fn History.hold_subject(edit self, name: Str, subject: Event.Subject) {
   claim @holds.on_subjects.get(subject) is some(names) and names.has(name)
@@ -53,6 +77,7 @@ pub fn History.hold_events(edit self, name: Str, start: Size, end: Size) {
   }
 
   if start < end { @holds.on_ranges.push(RangeHold { name, start, end }) }
+  prove every position in start..end { @is_held_by(name, position) }
 }
 
 // Releases every hold with this name, and returns false if there was none. This erases nothing, so
@@ -94,61 +119,57 @@ pub fn History.release_hold(edit self, name: Str) -> Bool {
   was_held
 }
 
-pub spec fn History.is_held(self, position: Int) -> Bool {
-  (any hold in @holds.on_ranges { hold.start <= position < hold.end })
-    or (@entries.get(position) is some(entry)
-      and entry.event() is some(event)
-      and any subject in event.subjects() {
-        @holds.on_subjects.get(subject) is some(names) and names.size > 0
-      })
-}
-
-// Whether a hold with this name is on the event at this position, or on one of its subjects.
-pub spec fn History.is_held_by(self, name: Str, position: Int) -> Bool {
-  @holds.covers_position(name, position)
-    or (@entries.get(position) is some(entry)
-      and any subject in entry.subjects() { @holds.covers_subject(name, subject) })
-}
-
 // Returns the names of the holds on an event, sorted and without repeats.
 pub fn History.holds_on(self, position: Size) -> List<Text> {
   require position < @entries.size
   claim (result.size > 0) == @is_held(position)
   claim every name: Text { result.has(name) == @is_held_by(name, position) }
 
-  ranges = @holds.on_ranges.filter(hold => hold.start <= position < hold.end)
-  @with_subject_holds(position, ranges.map(hold => hold.name))
+  ranges = @holds.on_ranges.filter(hold => hold.covers(position))
+  @holds.with_subject_holds(ranges.map(hold => hold.name), @entries[position].subjects())
 }
 
-// Given the names of the range holds on an event, returns those of all its holds.
-fn History.with_subject_holds(self, position: Size, take names: List<Text>) -> List<Text> {
+// Given the names of the range holds on an event, returns those of all its holds, sorted and
+// without repeats.
+fn Holds.with_subject_holds(self, take names: List<Text>, subjects: [Subject]) -> List<Text> {
   spec by_range = old names
-  proved require position < @entries.size
-  proved require every name: Text { names.has(name) == @holds.covers_position(name, position) }
-  claim (result.size > 0) == @is_held(position)
-  claim every name: Text { result.has(name) == @is_held_by(name, position) }
+  claim every name: Text {
+    result.has(name)
+      == (by_range.has(name) or any subject in subjects { @covers_subject(name, subject) })
+  }
 
-  subjects = @entries[position].subjects()
   for index, subject in subjects {
     invariant every name: Text {
       names.has(name)
-        == (by_range.has(name)
-          or any done in subjects[..index] { @holds.covers_subject(name, done) })
+        == (by_range.has(name) or any done in subjects[..index] { @covers_subject(name, done) })
     }
 
-    if @holds.on_subjects.get(subject) is some(found) { names.extend(found) }
-  }
-
-  // Each hold on the event has left its name in the list.
-  prove every hold in @holds.on_ranges {
-    if hold.start <= position < hold.end { names.has(hold.name) }
-  }
-
-  prove every subject in subjects {
-    if @holds.on_subjects.get(subject) is some(found) and found.size > 0 { names.has(found[0]) }
+    names.extend(@names_on_subject(subject))
   }
 
   names.sort()
   names.dedup()
   names
 }
+
+// A late event may come under thousands of holds, so this stops at the first and lists none.
+fn History.is_next_held(self, entry: Entry<Event>) -> Bool {
+  claim result == @is_held_on_arrival(entry)
+
+  prove every hold in @holds.on_ranges {
+    if hold.covers(@entries.size) { @holds.covers_position(hold.name, @entries.size) }
+  }
+
+  @holds.on_ranges.any(hold => hold.covers(@entries.size))
+    or entry.subjects().any(subject => not @holds.names_on_subject(subject).is_empty())
+}
+
+fn Holds.names_on_subject(self, subject: Subject) -> [Text] {
+  claim every name: Text { result.has(name) == @covers_subject(name, subject) }
+
+  if @on_subjects.get(subject) is some(names) { names } else { [] }
+}
+
+fn RangeHold.covers(self, position: Size) -> Bool { @start <= position < @end }
+
+fn Holds.is_empty(self) -> Bool { @on_subjects.is_empty() and @on_ranges.is_empty() }

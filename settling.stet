@@ -56,31 +56,16 @@ pub fn History.settle(edit self) -> Settlement {
 fn History.holds_on_requests(self) -> Map<Size, List<Text>> {
   claim @lists_holds_on_requests(result, @entries.size)
 
-  if @holds.on_subjects.is_empty() and @holds.on_ranges.is_empty() { return Map() }
+  if @holds.is_empty() { return Map() }
 
-  var holds = Map<Size, List<Text>>(), ranges = RangeSweep(@holds.on_ranges)
+  var holds = Map<Size, List<Text>>(), sweep = HoldSweep(@holds)
   for position, entry in @entries {
     invariant @lists_holds_on_requests(holds, position)
     invariant every earlier, _ in holds { earlier < position }
-    invariant every name: Text, later: Size {
-      if later >= position {
-        ranges.covers(name, later) == @holds.covers_position(name, later)
-      }
-    }
 
     subjects = entry.subjects()
     if not subjects.any(subject => @register.subjects.has(subject)) { continue }
-    by_range = ranges.advance_to(position)
-    prove every hold in @holds.on_ranges {
-      if hold.start <= position < hold.end { by_range.has(hold.name) }
-    }
-
-    // Few events are held, and this is quicker than listing no names.
-    if by_range.is_empty() and not subjects.any(subject => @holds.on_subjects.has(subject)) {
-      continue
-    }
-
-    names = @with_subject_holds(position, by_range)
+    names = sweep.names_on(position, subjects)
     if not names.is_empty() { holds[position] = names }
   }
 

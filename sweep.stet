@@ -1,50 +1,63 @@
-// Follows the range holds along the log, so that an erasure needn't read them all for each event.
+// Finds the holds on events in the log's order, so that an erasure or a settling needn't read all
+// the range holds for each event.
 
 part of forget
 
-type RangeSweep {
-  // The holds that haven't been reached, with the one that starts first at the end.
-  waiting: List<RangeHold>,
-  // The names that are in force, each with the furthest end of its holds so far.
+type HoldSweep<Subject: Key> {
+  holds: read Holds<Subject>,
+  // A sweep can't go back before this position.
+  reached: Size,
+  // The range holds that haven't been reached, with the one that starts first at the end.
+  ahead: List<RangeHold>,
+  // The names that are in force, each with the furthest end of its range holds so far.
   ends: Map<Text, Size>,
 }
-  claim every later in 0..@waiting.size {
-    every earlier in 0..later { @waiting[earlier].start >= @waiting[later].start }
+  claim every later in 0..@ahead.size {
+    every earlier in 0..later { @ahead[earlier].start >= @ahead[later].start }
   }
+  claim is_sweep_of(@holds, @reached, @ahead, @ends)
 
-fn RangeSweep.new(holds: [RangeHold]) -> RangeSweep {
-  claim every name: Text, position: Size {
-    result.covers(name, position)
-      == any hold in holds { hold.name == name and hold.start <= position < hold.end }
-  }
+fn HoldSweep.new(holds: Holds<Subject>) -> HoldSweep<Subject> {
+  claim identical(result.holds, holds) and result.reached == 0
 
-  RangeSweep { waiting: holds.sorted_by(hold => -hold.start), ends: Map() }
+  ahead = holds.on_ranges.sorted_by(hold => -hold.start)
+  HoldSweep { holds, reached: 0, ahead, ends: Map() }
 }
 
-// Moves on to this position, and returns the names of the holds on it. A sweep can't go back.
-fn RangeSweep.advance_to(edit self, position: Size) -> List<Text> {
-  spec before = old self
-  claim every name: Text { result.has(name) == before.covers(name, position) }
-  claim every name: Text, later: Size {
-    if later >= position { @covers(name, later) == before.covers(name, later) }
+// Moves on to the event at this position, and returns the names of the holds on it.
+fn HoldSweep.names_on(edit self, position: Size, subjects: [Subject]) -> List<Text> {
+  proved require @reached <= position
+  claim identical(@holds, old @holds) and @reached == position
+  claim (result.size > 0) == @holds.holds_event(position, subjects)
+  claim every name: Text {
+    result.has(name) == @holds.covers_event(name, position, subjects)
   }
 
-  while @waiting.last() is some(hold) and hold.start <= position {
-    invariant every name: Text, later: Size {
-      if later >= position { @covers(name, later) == before.covers(name, later) }
-    }
+  while @ahead.last() is some(hold) and hold.start <= position {
+    invariant is_sweep_of(@holds, position, @ahead, @ends)
 
     edit end = @ends.get_or_insert(hold.name, hold.end)
     end = max(end, hold.end)
-    _ = @waiting.pop()
+    _ = @ahead.pop()
   }
 
   @ends.retain((_, end) => end > position)
-  @ends.keys()
+  @reached = position
+  @holds.with_subject_holds(@ends.keys(), subjects)
 }
 
-// Whether a hold with this name is on a position that the sweep hasn't passed.
-spec fn RangeSweep.covers(self, name: Str, position: Int) -> Bool {
-  (@ends.get(name) is some(end) and position < end)
-    or any hold in @waiting { hold.name == name and hold.start <= position < hold.end }
+// Whether `ahead` and `ends` give just the range holds on each position from `reached` on.
+spec fn is_sweep_of<Subject: Key>(
+  holds: Holds<Subject>,
+  reached: Int,
+  ahead: [RangeHold],
+  ends: Map<Text, Size>,
+) -> Bool {
+  every name: Text, position: Size {
+    if position >= reached {
+      holds.covers_position(name, position)
+        == ((ends.get(name) is some(end) and position < end)
+          or any hold in ahead { hold.name == name and hold.start <= position < hold.end })
+    }
+  }
 }
