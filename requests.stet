@@ -191,11 +191,11 @@ pub fn History.requests(self) -> List<ListedRequest<Event.Subject>> {
       and (result[index].state is :open) == @involves(request.subject)
   }
 
-  open = @open_positions()
+  events = @open_positions()
   @register.requests.map(request => ListedRequest {
     reference: request.reference,
     subject: request.subject,
-    state: if open.has(request.subject) { :open } else { :done },
+    state: if events.has(request.subject) { :open } else { :done },
   })
 }
 
@@ -203,18 +203,18 @@ pub fn History.requests(self) -> List<ListedRequest<Event.Subject>> {
 fn History.open_positions(self) -> Map<Event.Subject, List<Size>> {
   claim @lists_open_positions(result, @entries.size)
 
-  var open = Map<Event.Subject, List<Size>>()
+  var events = Map<Event.Subject, List<Size>>()
   for position, entry in @entries {
-    invariant @lists_open_positions(open, position)
+    invariant @lists_open_positions(events, position)
 
     subjects = entry.subjects()
     for index, subject in subjects {
       invariant every who: Event.Subject {
-        if open.get(who) is some(listed) { listed.size > 0 and is_increasing(listed) }
+        if events.get(who) is some(listed) { listed.size > 0 and is_increasing(listed) }
       }
 
       invariant every who: Event.Subject, at: Size {
-        (open.get(who) is some(listed) and listed.has(at))
+        (events.get(who) is some(listed) and listed.has(at))
           == (@register.subjects.has(who)
             and ((at < position and @names_at(at, who))
               or (at == position and subjects[..index].has(who))))
@@ -223,12 +223,12 @@ fn History.open_positions(self) -> Map<Event.Subject, List<Size>> {
       if not @register.subjects.has(subject) { continue }
 
       // An event may name someone twice.
-      edit positions = open.get_or_insert(subject, [])
+      edit positions = events.get_or_insert(subject, [])
       if positions.last() != position { positions.push(position) }
     }
   }
 
-  open
+  events
 }
 
 // Whether any event involves this subject.

@@ -1,4 +1,8 @@
 // Settling works through the open requests. It changes the history only by calling `erase`.
+//
+// It reads a backlog from the log, erases whom it can in rounds, and then reports. A round halves
+// any group that's refused, and the chains of subjects that it freed are followed before the next.
+// Each of those has a file in settling/.
 
 part of forget
 
@@ -40,36 +44,14 @@ pub fn History.settle(edit self) -> Settlement {
       })
   }
 
-  was_open = @open_positions()
-  holds = @holds_on_requests()
-  (still_open, refusals) = @erase_all_possible(was_open, holds)
-  proof holds_are_still_listed(self, before, holds)
-  requests = @report_requests(was_open, still_open, refusals, holds, proof_only(before))
+  var backlog = @read_backlog()
+  events_before = copy backlog.events
+  refusals = @erase_in_rounds(edit backlog)
+  requests = @report_requests(events_before, backlog, refusals, proof_only(before))
   first_erased = requests.filter_map(report => report.erased.first()).min()
   proof first_erased_is_first_change(self, before, requests, first_erased)
   rebuilt_snapshots = if first_erased is some(first) { @snapshots_after(first) } else { [] }
   Settlement { requests, rebuilt_snapshots }
-}
-
-// Returns the position of each held event about someone on the register, with the names of the
-// holds on it. Calling `holds_on` for each would read all the range holds every time.
-fn History.holds_on_requests(self) -> Map<Size, List<Text>> {
-  claim @lists_holds_on_requests(result, @entries.size)
-
-  if @holds.is_empty() { return Map() }
-
-  var holds = Map<Size, List<Text>>(), sweep = HoldSweep(@holds)
-  for position, entry in @entries {
-    invariant @lists_holds_on_requests(holds, position)
-    invariant every earlier, _ in holds { earlier < position }
-
-    subjects = entry.subjects()
-    if not subjects.any(subject => @register.subjects.has(subject)) { continue }
-    names = sweep.names_on(position, subjects)
-    if not names.is_empty() { holds[position] = names }
-  }
-
-  holds
 }
 
 // Whether all the events that still involve this subject are held.

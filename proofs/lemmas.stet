@@ -233,10 +233,10 @@ proof fn erased_group_is_not_refused<Event: Erasable, State: View<Event>>(
   }
 }
 
-proof fn open_subjects_can_be_retried<Event: Erasable, State: View<Event>>(
+proof fn backlog_can_be_retried<Event: Erasable, State: View<Event>>(
   history: History<Event, State>,
-  open: Map<Event.Subject, List<Size>>,
+  backlog: Backlog<Event.Subject>,
 ) {
-  require history.lists_open_positions(open, history.entries.size)
-  claim history.can_retry(open)
+  require history.has_backlog(backlog)
+  claim history.can_retry(backlog.events)
 }

@@ -117,12 +117,16 @@ spec fn is_difference<Event, State: View<Event>>(
 
 // Whether these are just the subjects on the register whom the first `end` entries involve, each
 // with just their positions.
-spec fn History.lists_open_positions(self, open: Map<Event.Subject, List<Size>>, end: Int) -> Bool {
+spec fn History.lists_open_positions(
+  self,
+  events: Map<Event.Subject, List<Size>>,
+  end: Int,
+) -> Bool {
   (every who: Event.Subject {
-    if open.get(who) is some(listed) { listed.size > 0 and is_increasing(listed) }
+    if events.get(who) is some(listed) { listed.size > 0 and is_increasing(listed) }
   })
     and every who: Event.Subject, at: Size {
-      (open.get(who) is some(listed) and listed.has(at))
+      (events.get(who) is some(listed) and listed.has(at))
         == (@register.subjects.has(who) and at < end and @names_at(at, who))
     }
 }
@@ -138,6 +142,12 @@ spec fn History.lists_holds_on_requests(self, holds: Map<Size, List<Text>>, end:
         }
     }
   }
+}
+
+// Whether this backlog is true of the history as it is now.
+spec fn History.has_backlog(self, backlog: Backlog<Event.Subject>) -> Bool {
+  @lists_open_positions(backlog.events, @entries.size)
+    and @lists_holds_on_requests(backlog.holds, @entries.size)
 }
 
 // Whether these subjects are on the register, and these positions in the log.

@@ -3,28 +3,29 @@
 
 part of forget
 
+// A quick search only starts from bad stand-ins, and gives up at a refusal.
+type ChainSearch = quick | thorough
+
 // Retries those whom a round refused and its erasures may have freed, and then those whom that may
 // have freed. It needn't find them all, since another round follows.
-//
-// Most settlings are over after two rounds. So as not to slow those, after the first round this
-// only starts from bad stand-ins, and gives up at a refusal.
-fn History.erase_freed(
+fn History.follow_chains(
   edit self,
-  open: Map<Event.Subject, List<Size>>,
-  holds: Map<Size, List<Text>>,
+  backlog: Backlog<Event.Subject>,
   refusals: Map<Event.Subject, Refusal>,
-  round: Round,
+  search: ChainSearch,
 ) {
   spec before = old self
-  proved require @can_retry(open)
+  proved require @can_retry(backlog.events)
   claim @follows_by_erasures(before) and @has_totals_of(before)
 
-  var waiting = copy open
-  for _, edit positions in waiting { positions.retain(position => not holds.has(position)) }
+  var waiting = copy backlog.events
+  for _, edit positions in waiting {
+    positions.retain(position => not backlog.holds.has(position))
+  }
 
   var suspects = Set.of(refusals.filter((_, refusal) => refusal is :bad_stand_in(_)).keys())
   sharers = remove_erased(edit waiting, waiting.keys().filter(subject => not refusals.has(subject)))
-  if round is not :first { suspects.extend(sharers) }
+  if search is :thorough { suspects.extend(sharers) }
 
   // Doubling takes a long chain in a few erasures, and a refusal in one wastes little.
   var limit: Size = 1
@@ -37,7 +38,7 @@ fn History.erase_freed(
     if batch.is_empty() { return }
     spec start = self
     _ = @erase(batch) catch _ {
-      if round is :first { return }
+      if search is :quick { return }
       if batch is [subject] { suspects.swap_remove(subject) }
       limit = 1
       continue

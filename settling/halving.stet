@@ -3,43 +3,53 @@
 
 part of forget
 
-// Erases a group together, or else each half of it, and returns those who are refused even alone.
-// Each of those costs two attempts for each time that the group is halved. Going backward starts
-// with the second half, but splits in the same place.
+// Which half is tried first. A group is split in the same place either way.
+type Direction = forward | backward
+
+// Erases a group together, or else each half of it, and adds what came of that to the round. Each
+// subject who is refused even alone costs two attempts for each time that the group is halved.
 fn History.erase_by_halves(
   edit self,
   group: [Event.Subject],
-  is_backward: Bool,
-) -> List<(Event.Subject, Refusal)> {
+  direction: Direction,
+  edit round: Round<Event.Subject>,
+) {
   require group.size > 0
   decreases group.size
   spec before = old self
+  spec earlier = old round
   proved require every subject in group { @register.subjects.has(subject) }
   claim @follows_by_erasures(before) and @has_totals_of(before)
-  claim every subject in group {
-    @is_cleared(subject) or any pair in result { pair.0 == subject }
-  }
+  claim every subject in group { @is_cleared(subject) or round.refusals.has(subject) }
+  claim every subject, _ in earlier.refusals { round.refusals.has(subject) }
 
-  claim before.refuses(group) or (result.is_empty() and before.erases_to(group, @entries))
-  claim (result.size == group.size) == before.refuses_each_half(group)
-  claim result.size <= group.size and every pair in result { group.has(pair.0) }
-  claim if result.size == group.size {
-    identical(self, before) and every pair in result { @refuses_alone(pair.0, pair.1) }
+  claim before.refuses(group)
+    or (identical(round.refusals, earlier.refusals) and before.erases_to(group, @entries))
+  claim round.has_erased == (earlier.has_erased or not before.refuses_each_half(group))
+  claim if before.refuses_each_half(group) {
+    identical(self, before) and every subject, refusal in round.refusals {
+      identical(earlier.refusals.get(subject), some(refusal)) or @refuses_alone(subject, refusal)
+    }
   } else {
     any subject in group { @is_cleared(subject) }
   }
 
   _ = @erase(group) catch refusal {
-    if group is [subject] { return [(subject, refusal)] }
+    if group is [subject] {
+      round.refusals[subject] = refusal
+      return
+    }
+
     (front, back) = (group[..group.size / 2], group[group.size / 2..])
-    refused = @erase_by_halves(if is_backward { back } else { front }, is_backward)
-    return refused + @erase_by_halves(if is_backward { front } else { back }, is_backward)
+    @erase_by_halves(if direction is :forward { front } else { back }, direction, edit round)
+    @erase_by_halves(if direction is :forward { back } else { front }, direction, edit round)
+    return
   }
 
   proof erased_group_is_not_refused(self, before, group, Set.of(group))
   prove @is_cleared(group[0]) and every subject in group { @is_cleared(subject) }
   prove @follows_by_erasures(before)
-  []
+  round.has_erased = true
 }
 
 // Whether this group is refused, and so are its halves, and theirs.

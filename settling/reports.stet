@@ -24,37 +24,35 @@ pub type RequestOutcome =
   // Erasing the subject alone would be refused in this way.
   | refused(Refusal)
 
+// `events_before` has the backlog's events from before anything was erased.
 fn History.report_requests(
   self,
-  was_open: Map<Event.Subject, List<Size>>,
-  still_open: Map<Event.Subject, List<Size>>,
+  events_before: Map<Event.Subject, List<Size>>,
+  backlog: Backlog<Event.Subject>,
   refusals: Map<Event.Subject, Refusal>,
-  holds: Map<Size, List<Text>>,
   before: ProofOnly<History<Event, State>>,
 ) -> List<RequestReport> {
   spec open = @register.requests.filter(request => before.involves(request.subject))
   proved require identical(@register, before.register)
-  proved require before.lists_open_positions(was_open, before.entries.size)
-  proved require @lists_open_positions(still_open, @entries.size)
-  proved require @lists_holds_on_requests(holds, @entries.size)
-  proved require @lists_refusals(refusals)
+  proved require before.lists_open_positions(events_before, before.entries.size)
+  proved require @has_backlog(backlog) and @lists_refusals(refusals)
   claim result.size == open.size
   claim every index, request in open { @is_true_report(result[index], request, before) }
 
   prove every request in @register.requests {
-    was_open.has(request.subject) == before.involves(request.subject)
+    events_before.has(request.subject) == before.involves(request.subject)
   }
 
-  requests = @register.requests.filter(request => was_open.has(request.subject))
+  requests = @register.requests.filter(request => events_before.has(request.subject))
   prove identical(requests, open)
   var reports = List<RequestReport>()
   for index, request in requests {
     invariant reports.size == index
     invariant every done, report in reports { @is_true_report(report, requests[done], before) }
 
-    left = still_open.get(request.subject) else []
-    erased = difference(was_open[request.subject], left)
-    outcome = @outcome_for(request.subject, left, refusals, holds)
+    left = backlog.events.get(request.subject) else []
+    erased = difference(events_before[request.subject], left)
+    outcome = @outcome_for(request.subject, backlog, refusals)
     reports.push(RequestReport { reference: request.reference, erased, outcome })
   }
 
@@ -71,29 +69,20 @@ fn difference(positions: [Size], left_out: [Size]) -> List<Size> {
   positions.filter(position => not unwanted.has(position))
 }
 
-// Takes the positions that still involve the subject.
 fn History.outcome_for(
   self,
   subject: Event.Subject,
-  left: [Size],
+  backlog: Backlog<Event.Subject>,
   refusals: Map<Event.Subject, Refusal>,
-  holds: Map<Size, List<Text>>,
 ) -> RequestOutcome {
-  proved require @register.subjects.has(subject) and @lists_holds_on_requests(holds, @entries.size)
-  proved require is_increasing(left)
-    and every position: Size { left.has(position) == @names_at(position, subject) }
-  proved require if refusals.get(subject) is some(refusal) {
-    @refuses_alone(subject, refusal)
-  } else {
-    @is_cleared(subject)
-  }
-
+  proved require @register.subjects.has(subject)
+  proved require @has_backlog(backlog) and @lists_refusals(refusals)
   claim @has_outcome(subject, result)
 
-  if left.is_empty() { return :done }
+  left = backlog.events.get(subject) else return :done
   prove @names_at(left[0], subject)
   if refusals.get(subject) is some(refusal) { return :refused(refusal) }
-  :held(left.map(position => HeldEvent { position, holds: holds[position] }))
+  :held(left.map(position => HeldEvent { position, holds: backlog.holds[position] }))
 }
 
 pub spec fn History.is_true_report(
