@@ -9,7 +9,7 @@ import json { Json }
 part events, views, snapshots, totals, holds, sweep, erasure, receipts, refusals, saving
 part requests, arrivals, corrections
 part settling, settling/backlog, settling/rounds, settling/halving
-part settling/chains, settling/reports
+part settling/chains, settling/rehearsal, settling/reports
 part proofs/terms, proofs/lemmas
 
 // A log of events, with the views that are derived from it. Positions count from 0, and an event

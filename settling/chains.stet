@@ -3,8 +3,18 @@
 
 part of forget
 
-// A quick search only starts from bad stand-ins, and gives up at a refusal.
-type ChainSearch = quick | thorough
+type Chains<Subject: Key + Owned + Copy> {
+  // Those who haven't been erased, each with the positions of their events that aren't held.
+  unheld_events: Map<Subject, List<Size>>,
+  // Those who may have been freed since they were refused.
+  suspects: Set<Subject>,
+}
+
+type ChainSearch =
+  // Starts from those who were refused for a bad stand-in, and gives up at the first refusal.
+  | quick
+  // Also starts from those who shared an event with the erased, and goes on past refusals.
+  | thorough
 
 // Retries those whom a round refused and its erasures may have freed, and then those whom that may
 // have freed. It needn't find them all, since another round follows.
@@ -18,113 +28,109 @@ fn History.follow_chains(
   proved require @can_retry(backlog.events)
   claim @follows_by_erasures(before) and @has_totals_of(before)
 
-  var waiting = copy backlog.events
-  for _, edit positions in waiting {
-    positions.retain(position => not backlog.holds.has(position))
+  var chains = Chains(backlog, refusals)
+  sharers = chains.remove_erased(backlog.events.keys().filter(subject => not refusals.has(subject)))
+  match search {
+    :quick => _ = @erase_until_refused(edit chains)
+    :thorough => {
+      chains.suspects.extend(sharers)
+      @erase_past_refusals(edit chains)
+    }
+  }
+}
+
+// Starts again after each refusal, until no suspect is left to try.
+fn History.erase_past_refusals(edit self, edit chains: Chains<Event.Subject>) {
+  spec before = old self
+  proved require @can_retry(chains.unheld_events)
+  claim @follows_by_erasures(before) and @has_totals_of(before)
+
+  loop {
+    decreases (chains.unheld_events.size, chains.suspects.size)
+    invariant @follows_by_erasures(before) and @has_totals_of(before)
+    invariant @can_retry(chains.unheld_events)
+
+    spec start = self
+    ending = @erase_until_refused(edit chains)
+    proof erasures_add_up(self, start, before)
+    :refused(batch) = ending else return
+    if batch is [subject] { chains.suspects.swap_remove(subject) }
+  }
+}
+
+type ChainEnding<Subject> = nobody_free | refused(batch: List<Subject>)
+
+// Erases the suspects who seem to be free, in batches that start with one and double. That takes a
+// long chain in a few erasures, and a refusal in one wastes little.
+fn History.erase_until_refused(
+  edit self,
+  edit chains: Chains<Event.Subject>,
+) -> ChainEnding<Event.Subject> {
+  spec before = old self
+  spec given = old chains
+  proved require @can_retry(chains.unheld_events)
+  claim @follows_by_erasures(before) and @has_totals_of(before)
+  claim @can_retry(chains.unheld_events)
+
+  // A batch that's refused before anyone is erased is a single suspect.
+  claim if result is :refused(batch) {
+    chains.unheld_events.size < given.unheld_events.size
+      or (identical(chains, given) and batch is [subject] and chains.suspects.has(subject))
   }
 
-  var suspects = Set.of(refusals.filter((_, refusal) => refusal is :bad_stand_in(_)).keys())
-  sharers = remove_erased(edit waiting, waiting.keys().filter(subject => not refusals.has(subject)))
-  if search is :thorough { suspects.extend(sharers) }
-
-  // Doubling takes a long chain in a few erasures, and a refusal in one wastes little.
   var limit: Size = 1
   loop {
-    decreases (waiting.size, suspects.size, limit)
+    decreases chains.unheld_events.size
     invariant @follows_by_erasures(before) and @has_totals_of(before)
-    invariant @can_retry(waiting)
+    invariant @can_retry(chains.unheld_events)
+    invariant chains.unheld_events.size < given.unheld_events.size
+      or (identical(chains, given) and limit == 1)
 
-    batch = @rehearse(waiting, suspects, limit)
-    if batch.is_empty() { return }
+    batch = @rehearse(chains, limit)
+    if batch.is_empty() { return :nobody_free }
     spec start = self
-    _ = @erase(batch) catch _ {
-      if search is :quick { return }
-      if batch is [subject] { suspects.swap_remove(subject) }
-      limit = 1
-      continue
-    }
+    _ = @erase(batch) catch _ { return :refused(batch) }
 
     prove every subject in batch { @register.subjects.has(subject) and @is_cleared(subject) }
     proof erasures_add_up(self, start, before)
-    suspects.extend(remove_erased(edit waiting, batch))
+    sharers = chains.remove_erased(batch)
+    chains.suspects.extend(sharers)
     limit = batch.size * 2
   }
 }
 
-// Returns those who are left, and shared an event with one of the erased.
-fn remove_erased<Subject: Key + Owned + Copy>(
-  edit waiting: Map<Subject, List<Size>>,
-  erased: [Subject],
-) -> List<Subject> {
-  claim every subject, positions in waiting { (old waiting).get(subject) == positions }
-  claim if erased.first() is some(first) and (old waiting).has(first) {
-    waiting.size < old waiting.size
+// Has everyone in the backlog, and suspects those who were refused for a bad stand-in.
+fn Chains.new(backlog: Backlog<Subject>, refusals: Map<Subject, Refusal>) -> Chains<Subject> {
+  claim every subject, positions in result.unheld_events {
+    backlog.events.get(subject) is some(all) and every position in positions { all.has(position) }
   }
+
+  var unheld_events = copy backlog.events
+  for _, edit positions in unheld_events {
+    positions.retain(position => not backlog.holds.has(position))
+  }
+
+  suspects = Set.of(refusals.filter((_, refusal) => refusal is :bad_stand_in(_)).keys())
+  Chains { unheld_events, suspects }
+}
+
+// Returns those who are left, and shared an event with one of the erased.
+fn Chains.remove_erased(edit self, erased: [Subject]) -> List<Subject> {
+  spec before = old @unheld_events
+  claim every subject, positions in @unheld_events { before.get(subject) == positions }
+  claim if erased.first() is some(first) and before.has(first) { @unheld_events.size < before.size }
 
   var changed = Set<Size>()
   for index, subject in erased {
-    invariant every other, positions in waiting { (old waiting).get(other) == positions }
+    invariant every other, positions in @unheld_events { before.get(other) == positions }
     invariant if index == 0 {
-      identical(waiting, old waiting)
+      identical(@unheld_events, before)
     } else {
-      not (old waiting).has(erased[0]) or waiting.size < old waiting.size
+      not before.has(erased[0]) or @unheld_events.size < before.size
     }
 
-    if waiting.swap_remove(subject) is some(positions) { changed.extend(positions) }
+    if @unheld_events.swap_remove(subject) is some(positions) { changed.extend(positions) }
   }
 
-  waiting.filter((_, positions) => positions.any(position => changed.has(position))).keys()
-}
-
-// Returns up to `limit` suspects who could be erased in turn without a bad stand-in. This reads
-// only their own events, and no totals.
-fn History.rehearse(
-  self,
-  waiting: Map<Event.Subject, List<Size>>,
-  suspects: Set<Event.Subject>,
-  limit: Size,
-) -> List<Event.Subject> {
-  proved require @can_retry(waiting)
-  claim every subject in result { waiting.has(subject) and suspects.has(subject) }
-  claim result.size <= limit
-
-  var untried = suspects.keys(), batch = List<Event.Subject>()
-  var replacements = Map<Size, Entry<Event>>(), stuck_at = Map<Size, List<Event.Subject>>()
-  while batch.size < limit and untried.pop() is some(subject) {
-    decreases (limit - batch.size, untried.size)
-    invariant every who in batch { waiting.has(who) and suspects.has(who) }
-    invariant every who in untried { suspects.has(who) }
-    invariant every _, stuck in stuck_at {
-      every who in stuck { suspects.has(who) }
-    }
-
-    positions = waiting.get(subject) else continue
-    alone = Set.of([subject])
-    var own = Map<Size, Entry<Event>>(), bad: Size? = none
-    for position in positions {
-      entry = replacements.get(position) else @entries[position]
-      own[position] = entry.redacted(alone) else {
-        bad = position
-        break
-      }
-    }
-
-    if bad is some(position) {
-      stuck_at.get_or_insert(position, []).push(subject)
-      continue
-    }
-
-    batch.push(subject)
-    for position, entry in take own {
-      invariant every who in untried { suspects.has(who) }
-      invariant every _, stuck in stuck_at {
-        every who in stuck { suspects.has(who) }
-      }
-
-      replacements[position] = entry
-      untried.append(stuck_at.swap_remove(position) else [])
-    }
-  }
-
-  batch
+  @unheld_events.filter((_, positions) => positions.any(position => changed.has(position))).keys()
 }
