@@ -240,3 +240,18 @@ proof fn backlog_can_be_retried<Event: Erasable, State: View<Event>>(
   require history.has_backlog(backlog)
   claim history.can_retry(backlog.events)
 }
+
+proof fn backlog_shows_who_waits<Event: Erasable, State: View<Event>>(
+  history: History<Event, State>,
+  backlog: Backlog<Event.Subject>,
+) {
+  require history.has_backlog(backlog)
+  claim every subject, _ in backlog.events { history.register.subjects.has(subject) }
+  claim every subject in history.register.subjects {
+    backlog.has_unheld_event(subject) == not history.is_cleared(subject)
+  }
+
+  prove every _, positions in backlog.events {
+    every position in positions { backlog.holds.has(position) == history.is_held(position) }
+  }
+}

@@ -42,12 +42,10 @@ fn History.waiting_subjects(self, backlog: Backlog<Event.Subject>) -> List<Event
   claim @lists_waiting(result)
   claim identical(result, backlog.events.keys().filter(subject => not @is_cleared(subject)))
 
-  prove every subject, positions in backlog.events {
-    positions.all(position => backlog.holds.has(position)) == @is_cleared(subject)
-  }
+  proof backlog_shows_who_waits(self, backlog)
+  backlog.events.keys().filter(subject => backlog.has_unheld_event(subject))
+}
 
-  backlog.events.keys().filter(
-    subject => backlog.events.get(subject) is some(positions)
-      and not positions.all(position => backlog.holds.has(position))
-  )
+fn Backlog.has_unheld_event(self, subject: Subject) -> Bool {
+  @events.get(subject) is some(positions) and positions.any(position => not @holds.has(position))
 }
