@@ -17,7 +17,7 @@
 
 ## Other rules
 - A protected total that a view leaves out counts as 0, so one may appear or vanish only if it's 0.
-- When several of an event's subjects are erased together, it's asked about them in the order that it lists them.
+- When several of an event's subjects are erased together, it's asked about them in the order that it lists them. Its stand-in is asked only about those whom it still names.
 - Blanking an event takes it from all of its subjects. To keep it for the others, give a stand-in.
 - Erasing a subject who has no events succeeds with an empty receipt. That's so even if they're held, though the hold keeps their id until it's released.
 - A hold on a subject covers every event about them, even when it's someone else in that event who asks to be erased.

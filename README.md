@@ -1,10 +1,13 @@
 # forget
-A Stet package that erases people from an event log, and from the views and snapshots that were derived from it. Every event keeps its position, and an erasure that would alter a total that you've protected is refused. A register of requests keeps people forgotten when an event comes late or a backup is restored. A mistake in one event can be corrected without erasing anyone.
+This Stet package is for a service that keeps a permanent log of events, and has promised to forget a customer who asks. You say whom each event concerns, which are its *subjects*, and what takes its place when one of them is erased. The package erases them from the log, and rebuilds the *views* that you derive from it and the *snapshots* of those views. Every event keeps its position, and an erasure is refused if it would alter a total that you've protected, such as revenue.
 
-Add it to a project with `stet add PATH/TO/forget acme/forget`, using any scope in place of `acme`.
+It's proved that a complete erasure leaves no event or snapshot marked with its subjects, that other people's events don't change, and that a refused erasure changes nothing. Writing to JSON or bytes, restoring a backup and speed are only tested. [What's proved](#whats-proved) and [What's only tested](#whats-only-tested) have the details.
+
+## Erasing a customer
+Make a project with `stet new shop tool empty`. In its folder, run `stet add PATH/TO/forget acme/forget`, using any scope in place of `acme`. Put this program in src/main.stet, and then run `stet accept` and `stet run`.
 
 ```stet
-import acme/forget { Entry, Erasable, History, Holds, Redaction, Register, Saved, Settlement, View }
+import acme/forget { Erasable, History, Redaction, View }
 import json { Json }
 
 type Event = signed_up(customer: Int, email: Text) | paid(customer: Int?, cents: Int)
@@ -59,25 +62,36 @@ fn main() {
   }
 
   Console.print("{history.views["shop"].emails} {history.views["shop"].revenue}")
-
-  // These are in the next three sections.
-  handle_request(edit history)
-  correct_address(edit history)
-  back_up_and_restore()
 }
 ```
-It begins by printing:
+It prints:
 ```
 blanked [0], replaced [1]
 [] 1200
 ```
-demo/main.stet is a longer program, with two kinds of view, a hold and a refusal.
 
-## A request from start to end
-`erase` remembers nobody. To make forgetting last, record a request and settle it.
+The **receipt** lists the events that were `blanked` or `replaced` by a stand-in, the `rebuilt_snapshots` and the `changed_views`. It gives positions and your names for views and holds, but no subject or content, so you can keep it.
+
+A **hold** keeps events as they are, as an audit or a lawsuit may require. All the other events are still erased, and the receipt lists the `held_events` and `held_snapshots` that remain. If it isn't `is_complete()`, erase again after the holds are released.
+
+A **refusal** is `:bad_stand_in` if a stand-in still names a chosen subject, or names someone new. Otherwise it's `:alters_totals`, which names each total with its value before and after. Totals are compared at each rebuilt snapshot and at the end of the log.
+
+demo/main.stet is a longer program, with two kinds of view, a hold and a refusal. To try one of the later examples on this page, add it to the program above, and call it from `main`.
+
+## What's left to you
+- The package believes `subjects` and `without`. It can't see a name in a field that they overlook.
+- A stand-in has to keep whatever later events need. If an order is blanked, the revenue that its later shipment would have counted is lost, with no refusal.
+- The history is in memory, and the package does no I/O. After an erasure, a settling or a correction, overwrite the events that it changed, the rebuilt snapshots and every view, wherever you've stored them, including backups. Delete your copies of dropped snapshots too. Freed memory isn't wiped.
+- Don't go by `changed_views` to choose which views to overwrite. It compares them with `==` at the end of the log, so it misses one that held the subject only for a while, or whose Map or Set only changed its order. If any event was erased, it also lists every view that holds a NaN.
+- Restoring doesn't notice a damaged file that's still valid JSON.
+- When you read a receipt back, a list that's missing counts as empty. So `{}` reads as a complete receipt, and so does an unrelated object unless you use `json.decode_strict`.
+
+## Making forgetting last
+`erase` remembers nobody, so a later event or an old backup can bring its subjects back. To prevent that, record a request in the history's *register*, and then `settle` it. Nothing settles by itself, so do that after you record requests or release a hold, and now and then for late events that were stored whole.
 
 ```stet
-fn handle_request(edit history: History<Event, Shop>) {
+fn handle_request() {
+  var history = History<Event, Shop>.new(empty_views())
   history.append(:signed_up(8, "bob@example.com"))
   payment = history.append(:paid(8, 500))
   history.hold_events("audit", payment, payment + 1)
@@ -113,20 +127,27 @@ fn settle_and_print(edit history: History<Event, Shop>) {
 ```
 It prints:
 ```
-R1 erased [2]: [event 3 is held for audit]
-R1 erased [3]: done
+R1 erased [0]: [event 1 is held for audit]
+R1 erased [1]: done
 store an anonymous payment of 300
 ```
 
-**The register keeps ids.** A request's reference and its subject's id stay there, and in whatever you save, even when it's done. They go only when you withdraw it.
+`settle` returns a **settlement**, which lists the `rebuilt_snapshots`, and has a report in `requests` for each one that was open. A report gives the `reference`, the positions `erased` for its subject, and an `outcome`. That's `:done`, or `:held` with all of their remaining events, or `:refused` with what erasing them alone would now get. Overwrite the `erased` positions whatever the outcome. A settlement gives no id or content, but a refusal names your totals and their values, so don't name a total after a subject.
+
+Settling tries everyone together, and halves any group that's refused. It repeats that round with those who are left, until one erases nobody. So if two subjects can only be erased together, and a third is refused, the two may be parted and refused too. You can still `erase` them together. If nothing has changed since a settling, the next erases nothing and gives each open request the same outcome, even after saving and restoring.
+
+A **late event** is one that's appended about subjects on the register, whether their requests are open or done. It's erased for all of them together. But it's stored whole, which leaves their requests open, if a hold already covers it, its stand-in is bad, or a protected total would differ from what the whole event gives. So after an `append`, store `history.entries[position]`, and not the event that you gave.
+
+**The register keeps ids.** A request's reference and its subject's id stay there, and in whatever you save, until you withdraw it.
 
 **A withdrawn request protects nobody, even if it was done.** Later events are stored whole, and restoring an older backup brings the subject back. So keep a request until every backup from before its subject's last erasure has been deleted, and no more late events can come.
 
 ## Correcting a mistake
-`correct` puts an event in place of the one at a position, so that the history keeps no copy of the mistake.
+`correct` puts an event in place of the one at a position, so that the history keeps no copy of the mistake. It can't add a subject, so an address that's the subject's id can't be corrected.
 
 ```stet
-fn correct_address(edit history: History<Event, Shop>) {
+fn correct_address() {
+  var history = History<Event, Shop>.new(empty_views())
   position = history.append(:signed_up(9, "act@example.com"))
   history.take_snapshot()
 
@@ -141,21 +162,21 @@ fn correct_address(edit history: History<Event, Shop>) {
 ```
 It prints:
 ```
-rebuilt [6], changed ["shop"]
+rebuilt [1], changed ["shop"]
 ["cat@example.com"]
 position -1 is outside the log
 ```
 
-The report is a `Correction`, which lists the `rebuilt_snapshots` and the `changed_views` as a receipt does. It gives no id or content, and can be written as JSON or bytes. A correction is safe to repeat.
+The report is a `Correction`, which lists the `rebuilt_snapshots` and the `changed_views` as a receipt does, and gives no id or content. Nothing remembers a correction, so keep its position for restoring a backup.
 
-One that can't be made changes nothing, and fails with a `CorrectionRefusal`, which is the first of these that applies:
+A correction that can't be made changes nothing, and fails with a `CorrectionRefusal`, which is the first of these that applies:
 
 | Refusal | Reason |
 |-|-|
 | `:outside_log(position)` | The position is negative, or past the last event. |
 | `:held(event)` | The event is under a hold. This gives its `position` and its `holds`, as a receipt does. Until they're released, even a repeat of an earlier correction is refused. |
 | `:blanked(position)` | An erasure left no event there. A stand-in can be corrected, and is still marked as a stand-in. |
-| `:adds_subject(position)` | The corrected event names someone whom the one in the log doesn't, which could bring back someone who was erased. A correction may drop a subject, but then no correction can put them back. So an address that's the subject's id can't be corrected. |
+| `:adds_subject(position)` | The corrected event names someone whom the one in the log doesn't, which could bring back someone who was erased. A correction may drop a subject, but then no correction can put them back. |
 | `:alters_totals(totals)` | A protected total would be altered. Totals are compared and named as they are for an erasure. |
 
 ## Restoring a backup
@@ -168,7 +189,12 @@ Then restore by these four steps, in this order.
 
 ```stet
 // What's kept apart from the backups. `corrected` has the log's entry at each corrected position.
-data Kept { holds: Holds<Int>, register: Register<Int>, corrected: Map<Size, Entry<Event>> }
+data Kept {
+  holds: forget.Holds<Int>,
+  register: forget.Register<Int>,
+  corrected: Map<Size, forget.Entry<Event>>,
+}
+
 Kept is Json { is_saved = true }
 
 fn kept_of(history: History<Event, Shop>, corrected_positions: [Size]) -> Kept {
@@ -176,10 +202,13 @@ fn kept_of(history: History<Event, Shop>, corrected_positions: [Size]) -> Kept {
   Kept { holds: history.holds, register: history.to_register(), corrected }
 }
 
-fn restore_backup(backup: Saved<Event>, kept: Kept) -> (History<Event, Shop>, Settlement) {
+fn restore_backup(
+  backup: forget.Saved<Event>,
+  kept: Kept,
+) -> (History<Event, Shop>, forget.Settlement) {
   // 1. Restore with today's register in place of the backup's, and no holds yet.
-  no_holds = Holds<Int> { on_subjects: Map(), on_ranges: [] }
-  saved = Saved { ..backup, holds: no_holds, register: kept.register }
+  no_holds = forget.Holds<Int> { on_subjects: Map(), on_ranges: [] }
+  saved = forget.Saved { ..backup, holds: no_holds, register: kept.register }
   var history = History.restore(empty_views(), saved)
 
   // 2. Make the corrections again. A hold would refuse them.
@@ -190,7 +219,7 @@ fn restore_backup(backup: Saved<Event>, kept: Kept) -> (History<Event, Shop>, Se
   }
 
   // 3. Put today's holds in place.
-  history = History.restore(empty_views(), Saved { ..history.to_saved(), holds: kept.holds })
+  history = History.restore(empty_views(), forget.Saved { ..history.to_saved(), holds: kept.holds })
 
   // 4. Settle last, since an erasure can't be undone.
   settlement = history.settle()
@@ -212,7 +241,8 @@ fn back_up_and_restore() {
   history.record_request("R2", 8)
   kept = json.encode(kept_of(history, [0]))
 
-  (restored, _) = restore_backup(json.decode<Saved<Event>>(backup), json.decode<Kept>(kept))
+  saved = json.decode<forget.Saved<Event>>(backup)
+  (restored, _) = restore_backup(saved, json.decode<Kept>(kept))
   Console.print("{restored.views["shop"].emails}")
 }
 ```
@@ -239,73 +269,40 @@ Only the outermost type that's written decides whether there are versions. So fr
 
 Leave files from before the change as they are. But if an earlier version of this package restored one, it didn't convert its events, and whatever was saved from that history mixes old and new values. Go back to the older file, or mend those `entries` in the `Saved` yourself.
 
+A version of this package from before the register refuses the bytes that this one saves, and drops the register from its JSON.
+
 ## A History's calls
 | Call | What it does |
 |-|-|
-| `append(event)` | Adds an event, updates the views, and returns the event's position. One about someone on the register is erased as it arrives. |
-| `erase(subjects)` | Erases them from every event that isn't held, rebuilds the views and snapshots, and returns a receipt. |
-| `preview(subjects)` | Gives the same receipt or refusal, and erases nothing. |
-| `correct(position, event)` | Puts the event in place of the one that's there, rebuilds the views and the later snapshots, and returns a report. |
-| `events_about(subjects)`, `snapshots_about(subjects)` | Return the positions of what involves them. A snapshot does if an event before it does. |
-| `hold_subject(name, subject)`, `hold_events(name, start, end)` | Keep a subject's events, or those from `start` up to but not including `end`, from being erased or corrected, even if they're appended later. An empty range places no hold. For one with no end, give `Size.largest()`. |
+| `append(event)` | Adds an event, updates the views, and returns the event's position. |
+| `erase(subjects)`, `preview(subjects)` | Erase them and return a receipt, or just give the receipt or refusal that this would. |
+| `correct(position, event)` | Puts the event in place of the one that's there. |
+| `events_about(subjects)`, `snapshots_about(subjects)` | Return the positions of what involves them, in order. A snapshot does if an event before it does. |
+| `hold_subject(name, subject)`, `hold_events(name, start, end)` | Hold a subject's events, or those from `start` up to but not including `end`, even if they're appended later. An empty range places no hold. For one with no end, give `Size.largest()`. |
 | `release_hold(name)`, `holds_on(position)` | Release the holds with a name, returning whether there were any, and list those on an event. |
 | `take_snapshot()`, `drop_snapshot(position)` | Keep the views as they are now, and let them go. |
 | `views_at(position)` | Returns the views after that many events. |
-| `to_saved()`, `History.restore(empty_views, saved)` | Go to and from plain data, which can be written as JSON or bytes if your events can. It includes the register, which is empty if an earlier version saved it. |
+| `to_saved()`, `History.restore(empty_views, saved)` | Go to and from plain data, which can be written as JSON or bytes if your events can. Its register is empty if an earlier version saved none. |
 | `record_request(reference, subject)` | Records a request, unless it's already there. Fails with `ReferenceTaken` if the reference is another subject's. |
 | `requests()` | Lists the requests in the order recorded. Each is `:open` while any event involves its subject, and otherwise `:done`. |
 | `withdraw_request(reference)` | Removes a request, and returns whether there was one. |
-| `settle()` | Erases the subjects of the open requests, and returns a settlement. Those who are refused don't stop the rest. |
-| `to_register()`, `record_register(register)` | Take the register out as plain data, for JSON or bytes, and record one's requests after those already there. If any is refused, none is recorded, and `ReferenceTaken` names the first. |
+| `settle()` | Erases the subjects of the open requests. Those who are refused don't stop the rest. |
+| `to_register()`, `record_register(register)` | Take the register out as plain data, and record one's requests after those already there. If any is refused, none is recorded, and `ReferenceTaken` names the first. |
 
-You can read `entries`, `views`, `snapshots` and `holds` as fields. An entry, a snapshot and the holds can each be written as JSON or bytes, if your events, views or ids can.
-
-A **receipt** lists the events that were `blanked` and `replaced`, the `rebuilt_snapshots`, the `changed_views`, and the `held_events` and `held_snapshots` that still involve a subject. It gives positions and your names for views and holds, but no subject or content, so you can keep it. If it isn't `is_complete()`, erase again after the holds are released.
-
-A **refusal** is `:alters_totals`, which names each total with its value before and after, or `:bad_stand_in`, if a stand-in still names a chosen subject or names someone new. Totals are compared at each rebuilt snapshot as well as at the end of the log.
-
-A **settlement** lists the `rebuilt_snapshots`, and its `requests` has a report for each one that was open. A report gives the `reference`, the positions `erased` for its subject, and an `outcome`: `:done`, `:held` with all of their remaining events, or `:refused` with what erasing them alone would now get. It gives no id or content, and can be written as JSON or bytes. But a refusal names your totals and their values, so don't name a total after a subject.
-
-Settling tries everyone together, and halves any group that's refused. It repeats that round with those who are left, until one erases nobody. So if two subjects can only be erased together, and a third is refused, the two may be parted and refused too. You can still `erase` them together. If nothing has changed since a settling, the next erases nothing and gives each open request the same outcome, even after saving and restoring.
-
-A **late event** is one that's appended about subjects on the register, open or done. It's erased for all of them together. But it's stored whole, which leaves their requests open, if a hold already covers it, its stand-in is bad, or a protected total would differ from what the whole event gives.
-
-## What's left to you
-- The package believes `subjects` and `without`. It can't see a name in a field that they overlook.
-- A stand-in has to keep whatever later events need. If an order is blanked, the revenue that its later shipment would have counted is lost, with no refusal.
-- Restoring doesn't notice a damaged file that's still valid JSON.
-- The history is in memory, and the package does no I/O. After an erasure, overwrite the events and snapshots that the receipt lists, and every view, wherever you've stored them, including backups. Delete your copies of dropped snapshots too. Freed memory isn't wiped.
-- Don't go by `changed_views` to choose which views to overwrite. It compares them with `==` at the end of the log, so it misses one that held the subject only for a while, or whose Map or Set only changed its order. If any event was erased, it also lists every view that holds a NaN.
-- When you read a receipt back, a list that's missing counts as empty. So `{}` reads as a complete receipt, and so does an unrelated object unless you use `json.decode_strict`.
-- After an `append`, store `history.entries[position]`, and not the event that you gave, which may have been erased.
-- After settling, overwrite each report's `erased` positions whatever its outcome, the rebuilt snapshots, and every view.
-- After a correction, overwrite that event, the rebuilt snapshots and every view, as you would after an erasure. Nothing remembers a correction, so keep its position for "Restoring a backup".
-- Nothing settles by itself. Call `settle` after you record requests or release a hold, and now and then for late events that were stored whole.
-- A plain `erase` records no request, so new events about its subjects are stored whole unless they have one.
-- A version of this package from before the register refuses the bytes that this one saves, and drops the register from its JSON.
-
-An erasure reads the whole log once, and replays it from the last snapshot before the first erased event. In test/large.stet, with a million events, 20 snapshots and 10,000 held subjects, erasing 50,000 subjects takes about a tenth of a second. Holds on ranges add little to that. But each call of `release_hold` reads all the holds, and `holds_on` all the ranges. And an event makes a new stand-in for each of its chosen subjects, so erasing thousands from one event takes quadratic time.
-
-A correction replays the log from the last snapshot before its event, and reads the range holds once. In test/large.stet that takes about 20 ms.
-
-Settling takes one erasure if nobody is refused. Otherwise it goes in rounds, usually two, until one erases nobody. In a round, each subject who is refused alone adds up to two attempts for each halving, and there are never more than two attempts for each subject in all. In test/many_requests.stet, a thousand requests with three refusals settle in about a fifteenth of the time that erasing them one by one takes. If nearly all are refused, each round takes about twice as long as that would, at every settling.
-
-Between rounds, settling follows any chain of subjects who each wait for another's erasure from an event that they share, in whatever order they come. In the same script, a shuffled chain of 1,000 referrals with bad stand-ins settles in about twice the time of trying each subject once, which is under 3 s for 100,000 events. A chain that's stopped partway by a refusal, or whose links are totals, can take a third round, and up to about ten times as long as trying each once. Subjects who wait for each other with no event in common, or who can only be erased together, can still take a round for every few of them, which is quadratic.
-
-Appending never replays the log. An event about nobody on the register costs one hash lookup for each of its subjects. A late event also reads the range holds and copies the views, which takes about 0.1 ms for a Map of 50,000 customers, and took 16 ms beside a million addresses. `requests` reads the whole log, and `withdraw_request` the whole register, so withdrawing 50,000 one by one takes about 4 s.
+You can read `entries`, `views`, `snapshots` and `holds` as fields. An entry, a snapshot and the holds can each be written as JSON or bytes, if your events, views or ids can. A receipt, a settlement and a correction's report always can.
 
 ## Calls that can stop your program
-Three calls panic on a bad argument, so check one that comes from outside.
-
-| Call | Panics unless |
-|-|-|
-| `hold_events(name, start, end)` | `start <= end` |
-| `holds_on(position)` | `position < history.entries.size` |
-| `views_at(position)` | `position <= history.entries.size` |
+Three calls panic on a bad argument, so check one that comes from outside. `hold_events` needs `start <= end`, `holds_on` needs `position < history.entries.size`, and `views_at` needs `position <= history.entries.size`.
 
 Those numbers are `Size`s, so one that's negative or over `Size.largest()`, such as `Int.max_value()`, panics too. So does building a `RangeHold` that's empty or backward, or a `Saved` whose register gives one reference to two subjects.
 
 A panic in your own `subjects`, `without`, `apply` or `protected_totals`, such as a total that overflows, stops the call that ran it, and appending a late event runs all four. Running out of memory stops a call too. The package's own indexes, lookups and sums are proved never to panic.
+
+## What it costs
+- **Erasing** reads the log once, and replays it from the last snapshot before the first erased event. Erasing 50,000 subjects from a million events takes a fraction of a second, but erasing thousands from one event takes quadratic time. **Correcting** needs only the replay.
+- **Settling** takes one erasure if nobody is refused. A thousand requests with three refusals settle in about a fifteenth of the time that erasing them one by one takes. If nearly all are refused, or they wait for each other in a chain, it takes about two to ten times as long as that, and lasting refusals are paid for at every settling. It can be quadratic for subjects who wait for each other with no event in common, or who can only be erased together.
+- **Appending** never replays the log. A late event reads the range holds and copies the views, which took 16 ms beside a million addresses.
+- Each call of `requests` reads the whole log, `withdraw_request` the whole register, `release_hold` all the holds, and `holds_on` all the range holds.
 
 ## What's proved
 The rules below are proved for every call that returns, whatever your events' and views' functions compute. They have three limits:
@@ -315,58 +312,40 @@ The rules below are proved for every call that returns, whatever your events' an
 
 **Erasing**
 - After a complete erasure, no event or snapshot involves a chosen subject. A receipt is incomplete only if some event still does, and those are all held.
-- Each erased event becomes just the stand-in or the blank that your `without` gave. A stand-in is asked only about chosen subjects whom it still names.
-- No call adds a subject to an event that's in the log, so an erasure never brings back someone who was erased earlier.
-- An erasure moves no event or snapshot, and changes no event that's held or isn't about a chosen subject.
-- An erasure leaves every protected total as it was, at the end of the log and in each snapshot. Totals at other positions, as `views_at` gives them, may change.
-- The receipt lists exactly the events that were blanked, replaced and held, the holds on each, the snapshots that come after an erased or a held event, and the views that `==` finds changed at the end of the log. If no event was erased, it lists no view.
-- Each list of positions, in a receipt or from a search, is in order and has no repeats.
-- A preview gives the receipt or the refusal that the erasure would. An erasure that succeeded can be repeated at once, and then changes no event.
+- Each erased event becomes just the stand-in or the blank that your `without` gave. No other event changes.
+- The receipt lists exactly the events that were blanked, replaced and held, the holds on each, the snapshots after an erased or a held event, and, if any event was erased, the views that `==` finds changed. Its positions are in order, with no repeats.
+- An erasure is refused only for a bad stand-in or an altered total, and then changes nothing. The refusal names the first bad stand-in, or else every total that would change at the earliest place where any would.
+- A preview gives the receipt or the refusal that the erasure would.
 
-**Refusing**
-- An erasure is refused only if a stand-in is bad or a protected total would be altered, and then it changes nothing.
-- The refusal names the first bad stand-in. If there's none, it gives the earliest place where a total would change, and every total that would change there, with its values before and after.
-
-**Holds, views and saving**
-- A new history has no events, snapshots, holds or requests.
-- Any stretch of the log can be held, even an empty one.
-- Placing a hold, or releasing a name, leaves all the other holds in force. No other call changes the holds, and none changes a held event.
-- Every view and snapshot is always just what replaying the retained events into your empty views gives.
+**The history**
+- No call moves an event, changes one that's held, or adds a subject to one that's in the log. So no erasure or correction brings back someone who was erased.
+- Erasing, settling and correcting leave every protected total as it was, at the end of the log and in each snapshot. Totals at other positions, as `views_at` gives them, may change. Repeating one at once, after it succeeded, changes no more events.
+- Every view and snapshot is just what replaying the retained events into your empty views gives.
+- A hold stays in force until its name is released, and a request keeps its place until it's withdrawn.
 - `restore` accepts whatever `to_saved` returns, and gives back the same events, holds, snapshot positions and requests. It refuses only a snapshot that's past the end of the log.
 
-**The register**
-- A request stays, in its place in the order, until it's withdrawn. Only `record_request` and `record_register` add one, and neither they nor withdrawing change an event.
-- Recording is refused just when the reference is another subject's, and names it. A request that's repeated or refused changes nothing. A register is recorded whole and in order, or else not at all, and then its first taken reference is named.
-- Withdrawing says whether there was a request, and removes its reference from the register. Its subject's id goes too, unless they have another request.
+**Requests**
+- Recording is refused just when the reference is another subject's. A register is recorded whole and in order, or not at all.
+- Withdrawing removes the reference, and the subject's id too unless they have another request.
 - A request is listed as done exactly when no event or snapshot involves its subject.
-
-**Settling**
-- If the subjects of the open requests can all be erased together, the log becomes just what that erasure gives. If they can't, the rules below still hold, but it's only tested that each erased event becomes what your `without` gave.
-- Settling moves no event, changes none that's held or about nobody on the register, and leaves every protected total as it was, at the end of the log and in each snapshot. An event changes only if one of its subjects on the register loses all of their unheld events.
-- Each request that was open has a report, in order, with just the positions that involved its subject and no longer do. The snapshots that are listed are just those after a changed event.
-- Each outcome is true of the history as the call leaves it. Done means that no event involves the subject. Held lists just their remaining events, which are all held, with the holds on each. Refused gives the bad stand-in or the altered totals that stop their erasure alone.
-- Settling twice in a row changes nothing the second time.
-
-**Late events**
-- An appended event is stored whole if it's about nobody on the register, it's held, its stand-in is bad or a protected total would differ. Otherwise it becomes just the stand-in or blank that your `without` gave, which names nobody on the register.
-- Appending changes no earlier event, and leaves each protected total as the whole event would.
+- If the subjects of the open requests can all be erased together, settling leaves just the log that this gives. In any case, it changes an event only if one of its subjects on the register loses all of their unheld events.
+- Each request that was open has a report, whose positions and outcome are true of the history as settling leaves it. The snapshots that are listed are just those after a changed event.
+- A late event is stored whole just in the cases given above. Otherwise it becomes just what your `without` gave. Either way, no earlier event changes, and each protected total is what the whole event gives.
 
 **Correcting**
-- A correction puts just your event at its position, and then every view and snapshot is just what the corrected log gives.
-- It moves no event or snapshot, changes no other event, and leaves every protected total as it was, at the end of the log and in each snapshot.
-- It never changes a held event, or makes an event involve someone whose erasure was complete.
-- It's refused just when one of the five reasons under "Correcting a mistake" is true, and then it changes nothing. The refusal is the first that applies, with the right position, holds or totals.
-- The report lists exactly the snapshots after the event, in order, and the views that `==` finds changed at the end of the log.
-- A correction that succeeded can be repeated at once, and then changes no event.
+- A correction puts just your event at its position, and changes no other. Its report lists exactly the later snapshots, and the views that `==` finds changed.
+- It's refused just when one of the five reasons above is true, and then changes nothing. The refusal is the first that applies, with the right position, holds or totals.
 
 The claims are beside the code. Those that span several calls are in proved.stet, which isn't meant to be imported.
 
 ## What's only tested
-- Writing a saved history, an entry, a snapshot, the holds, a register, a receipt, a settlement or a correction's report as JSON or bytes and reading it back, opening a history that an earlier version saved, and converting records that have a new version. The proof of saving stops at the plain data.
-- The steps for restoring a backup, taken together.
-- The order of the lists of holds, views and altered totals, and that they have no repeats.
-- The wording of a refusal or a `ReferenceTaken`, and the figures in a `SnapshotPastEnd`.
-- That a second settling repeats each open request's outcome word for word, and that it erases nothing if the history was saved and restored in between.
-- The speed of settling and appending.
+These are tested, but not proved:
+- Anything that's written as JSON or bytes reads back, including a history that an earlier version saved and records that have a new version. The proof of saving stops at the plain data.
+- The steps for restoring a backup work together.
+- When settling can't erase everyone together, each erased event still becomes what your `without` gave.
+- A second settling repeats each outcome word for word, and erases nothing even if the history was saved and restored in between.
+- The lists of holds, views and altered totals are in order, and have no repeats.
+- Each refusal's message is worded rightly, and a `SnapshotPastEnd` has the right figures.
+- Erasing, settling and appending stay fast with large logs, 50,000 holds and thousands of requests.
 
-The tests also compare the package with a plain model over generated steps, erase and correct in a million events, time erasing and settling under 50,000 holds, release the examples above in a project of its own, and take a shop from dollars to cents in another.
+The tests also compare the package with a plain model over generated steps, and run the examples on this page. To check it all yourself, run `stet prove --thorough` and then `stet test --thorough --scripts` in the package's folder.

@@ -1,8 +1,8 @@
 #!/bin/sh
-# Adds the package to a new project, and releases and runs README.md's example there. A package can
-# pass its own proofs and still be rejected in an importer's release.
+# Adds the package to a new project, and checks that README.md's examples print there what it says.
 set -eu
 package=$PWD
+readme=$package/README.md
 folder=$(mktemp -d)
 trap 'rm -rf "$folder"' EXIT
 
@@ -11,19 +11,36 @@ steps() { sed -n '/^data Kept /,/^  (history, settlement)$/p' "$1"; }
 test -n "$(steps README.md)"
 test "$(steps README.md)" = "$(steps tests/restoring.tests)"
 
+# Prints README.md's first $2 blocks whose language is $1. A block with none is an example's output.
+blocks() {
+  awk -v language="$1" -v limit="$2" '
+    /^```/ { is_open = !is_open; is_wanted = is_open && $0 == "```" language && count++ < limit; next }
+    is_wanted' "$readme"
+}
+
 stet new "$folder/shop" tool empty
 cd "$folder/shop"
 stet add "$package" acme/forget
-awk '/^```/ { is_code = ($0 == "```stet"); next } is_code' "$package/README.md" > src/main.stet
+
+# The first example has to run by itself.
+blocks stet 1 > src/main.stet
+stet accept
+stet run > "$folder/printed"
+blocks '' 1 | diff - "$folder/printed"
+
+# The others are added to it. They're released, since a package can pass its own proofs and still be
+# rejected in an importer's release.
+blocks stet 99 | sed 's/^fn main()/fn erase_customer()/' > src/main.stet
+cat >> src/main.stet <<'STET'
+
+fn main() {
+  erase_customer()
+  handle_request()
+  correct_address()
+  back_up_and_restore()
+}
+STET
 stet accept
 stet release
-
-test "$(out/main)" = 'blanked [0], replaced [1]
-[] 1200
-R1 erased [2]: [event 3 is held for audit]
-R1 erased [3]: done
-store an anonymous payment of 300
-rebuilt [6], changed ["shop"]
-["cat@example.com"]
-position -1 is outside the log
-["dan@example.com", "ann@example.com"]'
+out/main > "$folder/printed"
+blocks '' 99 | diff - "$folder/printed"

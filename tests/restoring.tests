@@ -1,5 +1,5 @@
 // Restoring a backup by README.md's steps. test/importer.sh checks that these are the same.
-import forget { Entry, HeldEvent, History, Holds, Register, Saved, Settlement }
+import forget { HeldEvent, History }
 import json { Json }
 import ./helpers { report }
 import ./shop { Event, Report, empty_views, history_of, listed, sign_up }
@@ -8,7 +8,12 @@ import ./shop { Event, Report, empty_views, history_of, listed, sign_up }
 type Shop = Report
 
 // What's kept apart from the backups. `corrected` has the log's entry at each corrected position.
-data Kept { holds: Holds<Int>, register: Register<Int>, corrected: Map<Size, Entry<Event>> }
+data Kept {
+  holds: forget.Holds<Int>,
+  register: forget.Register<Int>,
+  corrected: Map<Size, forget.Entry<Event>>,
+}
+
 Kept is Json { is_saved = true }
 
 fn kept_of(history: History<Event, Shop>, corrected_positions: [Size]) -> Kept {
@@ -16,10 +21,13 @@ fn kept_of(history: History<Event, Shop>, corrected_positions: [Size]) -> Kept {
   Kept { holds: history.holds, register: history.to_register(), corrected }
 }
 
-fn restore_backup(backup: Saved<Event>, kept: Kept) -> (History<Event, Shop>, Settlement) {
+fn restore_backup(
+  backup: forget.Saved<Event>,
+  kept: Kept,
+) -> (History<Event, Shop>, forget.Settlement) {
   // 1. Restore with today's register in place of the backup's, and no holds yet.
-  no_holds = Holds<Int> { on_subjects: Map(), on_ranges: [] }
-  saved = Saved { ..backup, holds: no_holds, register: kept.register }
+  no_holds = forget.Holds<Int> { on_subjects: Map(), on_ranges: [] }
+  saved = forget.Saved { ..backup, holds: no_holds, register: kept.register }
   var history = History.restore(empty_views(), saved)
 
   // 2. Make the corrections again. A hold would refuse them.
@@ -30,7 +38,7 @@ fn restore_backup(backup: Saved<Event>, kept: Kept) -> (History<Event, Shop>, Se
   }
 
   // 3. Put today's holds in place.
-  history = History.restore(empty_views(), Saved { ..history.to_saved(), holds: kept.holds })
+  history = History.restore(empty_views(), forget.Saved { ..history.to_saved(), holds: kept.holds })
 
   // 4. Settle last, since an erasure can't be undone.
   settlement = history.settle()
