@@ -154,12 +154,6 @@ proof fn erasures_agree<Event: Erasable, State: View<Event>>(
   }
 
   prove every position, entry in history.entries {
-    if not history.is_held(position) {
-      every subject in entry.subjects() { one.has(subject) == other.has(subject) }
-    }
-  }
-
-  prove every position, entry in history.entries {
     if not history.is_held(position) and entry.event() is some(event) {
       identical(
         offered_for(event, event.subjects(), one),
@@ -249,9 +243,5 @@ proof fn backlog_shows_who_waits<Event: Erasable, State: View<Event>>(
   claim every subject, _ in backlog.events { history.register.subjects.has(subject) }
   claim every subject in history.register.subjects {
     backlog.has_unheld_event(subject) == not history.is_cleared(subject)
-  }
-
-  prove every _, positions in backlog.events {
-    every position in positions { backlog.holds.has(position) == history.is_held(position) }
   }
 }
