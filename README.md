@@ -1,7 +1,7 @@
 # forget
 This Stet package is for a service that keeps a permanent log of events, and has promised to forget a customer who asks. You say whom each event concerns, which are its *subjects*, and what takes its place when one of them is erased. The package erases them from the log, and rebuilds the *views* that you derive from it and the *snapshots* of those views. Every event keeps its position, and an erasure is refused if it would alter a total that you've protected, such as revenue.
 
-It's proved that a complete erasure leaves no event or snapshot marked with its subjects, that other people's events don't change, and that a refused erasure changes nothing. Writing to JSON or bytes, restoring a backup and speed are only tested. [What's proved](#whats-proved) and [What's only tested](#whats-only-tested) have the details.
+It's proved that a complete erasure leaves no event or snapshot marked with its subjects, that events which aren't about them don't change, and that a refused erasure changes nothing. Writing to JSON or bytes, restoring a backup and speed are only tested. [What's proved](#whats-proved) and [What's only tested](#whats-only-tested) have the details.
 
 ## Erasing a customer
 Make a project with `stet new shop tool empty`. In its folder, run `stet add PATH/TO/forget acme/forget`, using any scope in place of `acme`. Put this program in src/main.stet, and then run `stet accept` and `stet run`.
@@ -74,7 +74,7 @@ The **receipt** lists the events that were `blanked` or `replaced` by a stand-in
 
 A **hold** keeps events as they are, as an audit or a lawsuit may require. All the other events are still erased, and the receipt lists the `held_events` and `held_snapshots` that remain. If it isn't `is_complete()`, erase again after the holds are released.
 
-A **refusal** is `:bad_stand_in` if a stand-in still names a chosen subject, or names someone new. Otherwise it's `:alters_totals`, which names each total with its value before and after. Totals are compared at each rebuilt snapshot and at the end of the log.
+A **refusal** is `:bad_stand_in` if a stand-in still names a chosen subject, or names someone new. It's `:alters_totals` if a protected total would change, and then it names each total with its value before and after. Totals are compared at each rebuilt snapshot and at the end of the log.
 
 demo/main.stet is a longer program, with two kinds of view, a hold and a refusal. To try one of the later examples on this page, add it to the program above, and call it from `main`.
 
